@@ -1,0 +1,233 @@
+// The notation that agents write, such as
+//
+//     JFK BA178 01MAR27 1830-0630+1 xLHR BA304 02MAR27 CDG // FCO AZ 20MAR27 JFK
+//
+// This module knows how a routing is spelled, and nothing about the airports in it.
+import time
+
+pub type AirportCode = Text where is_airport_code(it), "must be three capital letters"
+pub type CarrierCode = Text where is_carrier_code(it), "must be a code such as BA or B6"
+pub type DayShift = Int where -9 <= it <= 9
+
+// What the clocks show at each end of a flight.
+pub data Times { departure: time.TimeOfDay, arrival: time.TimeOfDay }
+
+pub data Schedule {
+  date: time.Date,  // The local date of departure.
+  times: Times? = none,
+  day_shift: DayShift = 0,  // How many dates later it lands.
+}
+
+// A routing is a list of these. An overland gap has no entry of its own: it's where one flight's
+// destination isn't the next one's origin. So nothing can count it as a flight.
+pub data Flight {
+  origin: AirportCode,
+  destination: AirportCode,
+  carrier: CarrierCode,
+  number: Text = "",
+  schedule: Schedule,
+  follows_x: Bool = false,  // Whether the stop before this flight is marked as a connection.
+}
+
+pub table Part | description: Str {
+  airport      | "an airport, such as LHR"
+  carrier      | "a carrier, such as BA or BA178"
+  date         | "a date with its year, such as 01MAR27"
+  times        | "a departure and an arrival time, such as 1830-0630+1"
+}
+
+pub type SyntaxError =
+  | unexpected(Part, Text)
+  | ends_early(Part)
+  | mark_at_end(Text)
+  | gap_at_end
+  | flight_to_itself(Text)
+
+pub fn SyntaxError.message(self) -> Text {
+  match self {
+    :unexpected(part, word) => "expected {part.description}, but found \"{word}\""
+    :ends_early(part) => "expected {part.description}, but the routing ends"
+    :mark_at_end(airport) => "{airport} is marked x, but isn't between two flights"
+    :gap_at_end => "an overland gap has to be between two flights"
+    :flight_to_itself(airport) => "a flight can't go from {airport} to {airport}"
+  }
+}
+
+fn is_capital(byte: u8) -> Bool { byte is 'A'..='Z' }
+
+fn is_airport_code(text: Str) -> Bool { text.size == 3 and text.bytes.all(is_capital) }
+
+fn is_carrier_code(text: Str) -> Bool {
+  text.size == 2
+    and text.bytes.all(b => is_capital(b) or b.is_digit())
+    and text.bytes.any(is_capital)
+}
+
+type Words { all: List<Text>, at: Size = 0 }
+
+fn Words.peek(self) -> Str? { @all.get(@at) }
+
+fn Words.next(edit self, part: Part) -> Text {
+  word = copy (@peek() else fail SyntaxError.ends_early(part))
+  if not word.is_ascii() { fail SyntaxError.unexpected(part, word) }
+  @at += 1
+  word
+}
+
+fn Words.skip(edit self, word: Str) -> Bool {
+  is_next = @peek() == word
+  if is_next { @at += 1 }
+  is_next
+}
+
+// Returns an airport, and whether it's marked as a connection.
+fn Words.airport(edit self) -> (AirportCode, Bool) {
+  has_separate_x = @skip("X")
+  word = @next(:airport)
+
+  // XIY is an airport, and XXIY is a connection there.
+  code = if word.size > 3 { word.strip_prefix("X/") else word.trim_prefix("X") } else { word[..] }
+  airport = AirportCode.of(code) else fail SyntaxError.unexpected(:airport, word)
+  (airport, has_separate_x or code != word)
+}
+
+// Returns a carrier and its flight number, which may be empty.
+fn Words.carrier(edit self) -> (CarrierCode, Text) {
+  word = @next(:carrier)
+  code = word.first_bytes(2)
+  number = word[code.size..]
+  carrier = CarrierCode.of(code) else fail SyntaxError.unexpected(:carrier, word)
+  if not number.bytes.all(b => b.is_digit()) { fail SyntaxError.unexpected(:carrier, word) }
+  (carrier, number)
+}
+
+fn Words.schedule(edit self) -> Schedule {
+  date_word = @next(:date)
+  (date_text, date_shift) = split_day_shift(date_word)
+  date = parse_date(date_text) else fail SyntaxError.unexpected(:date, date_word)
+  if date_shift is some(day_shift) { return Schedule { date, day_shift } }
+
+  has_times = @peek() is some(word) and word.get(0) is some(first) and first.is_digit()
+  if not has_times { return Schedule { date } }
+
+  times_word = @next(:times)
+  (times_text, day_shift) = split_day_shift(times_word)
+  times = parse_times(times_text) else fail SyntaxError.unexpected(:times, times_word)
+  Schedule { date, times, day_shift: day_shift else 0 }
+}
+
+// Takes an ending such as +1 or -1 off a word.
+fn split_day_shift(word: Str) -> (Str, DayShift?) {
+  ending = word.last_bytes(2)
+  if ending.get(0) is some('+' | '-') and ending.to_int() is some(days) {
+    return (word[..word.size - ending.size], DayShift.of(days))
+  }
+
+  (word, none)
+}
+
+fn month_code(month: time.Month) -> Text {
+  time.month_names[month - 1].first_bytes(3).upper_ascii()
+}
+
+// Reads 1MAR27, 01MAR27, 01MAR2027 or 2027-03-01.
+fn parse_date(text: Str) -> time.Date? {
+  if text.has('-') { return time.Date.parse(text) }
+  for month in 1..=12 {
+    (day, some(year)) = text.cut_text(month_code(month)) else continue
+    if day.size > 2 or year.size is not 2 | 4 { return none }
+    century = if year.size == 2 { 2000 } else { 0 }
+    return time.Date.of(century + try year.parse_digits(10), month, try day.parse_digits(10))
+  }
+
+  none
+}
+
+fn parse_times(text: Str) -> Times? {
+  (departure, arrival) = text.cut('-')
+  Times { departure: try parse_time(departure), arrival: try parse_time(try arrival) }
+}
+
+// Reads 0630 or 06:30.
+fn parse_time(text: Str) -> time.TimeOfDay? {
+  if not (text.size == 4 or (text.size == 5 and text[2] == ':')) { return none }
+  hour = try text.first_bytes(2).parse_digits(10)
+  minute = try text.last_bytes(2).parse_digits(10)
+  time.TimeOfDay.of(hour, minute, 0)
+}
+
+// Returns a routing's flights, of which there's at least one.
+pub fn parse(text: Str) -> List<Flight> {
+  spaced = text.upper_ascii().replace("//", " // ")
+  var words = Words { all: spaced.words().map(word => copy word) }
+  if words.skip("//") { fail SyntaxError.gap_at_end }
+
+  var flights = List<Flight>()
+  var (origin, follows_x) = words.airport()
+  if follows_x { fail SyntaxError.mark_at_end(origin) }
+
+  loop {
+    (carrier, number) = words.carrier()
+    schedule = words.schedule()
+    (destination, is_marked) = words.airport()
+    if destination == origin { fail SyntaxError.flight_to_itself(origin) }
+    flights.push(Flight { origin, destination, carrier, number, schedule, follows_x })
+
+    if words.peek() is none {
+      if is_marked { fail SyntaxError.mark_at_end(destination) }
+      return flights
+    }
+
+    origin = destination
+    follows_x = is_marked
+    if words.skip("//") {
+      (far_side, is_far_side_marked) = words.airport()
+      if words.peek() is none { fail SyntaxError.gap_at_end }
+      origin = far_side
+      follows_x = is_marked or is_far_side_marked
+    }
+  }
+}
+
+pub fn format_date(date: time.Date) -> Text {
+  year = if 2000 <= date.year <= 2099 {
+    (date.year - 2000).zero_pad(2)
+  } else {
+    date.year.zero_pad(4)
+  }
+
+  "{date.day.zero_pad(2)}{month_code(date.month)}{year}"
+}
+
+pub fn format_time(clock: time.TimeOfDay) -> Text {
+  "{clock.hour.zero_pad(2)}{clock.minute.zero_pad(2)}"
+}
+
+fn format_schedule(schedule: Schedule) -> Text {
+  var text = format_date(schedule.date)
+  if schedule.times is some(times) {
+    text.add(" {format_time(times.departure)}-{format_time(times.arrival)}")
+  }
+
+  if schedule.day_shift > 0 { text.add("+") }
+  if schedule.day_shift != 0 { text.add_int(schedule.day_shift) }
+  text
+}
+
+// Writes flights in the standard spelling, which `parse` reads back.
+pub fn format(flights: [Flight]) -> Text {
+  var text = ""
+  for at, flight in flights {
+    if at == 0 {
+      text.add(flight.origin)
+    } else if flights[at - 1].destination != flight.origin {
+      text.add(" // {flight.origin}")
+    }
+
+    mark = if flights.get(at + 1) is some(next) and next.follows_x { "x" } else { "" }
+    text.add(" {flight.carrier}{flight.number} {format_schedule(flight.schedule)}")
+    text.add(" {mark}{flight.destination}")
+  }
+
+  text
+}

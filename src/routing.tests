@@ -1,0 +1,103 @@
+fn standard(text: Str) -> Text { format(parse(text)) }
+
+test "every spelling has one standard form" {
+  mark = each("xLHR", "x LHR", "X/LHR", "xlhr")
+  date = each("1mar27", "01MAR2027", "2027-03-01")
+  times = each("1830-0630+1", "18:30-06:30+1")
+  expect standard(" jfk  ba178 {date}\t{times} {mark} b6 2mar27 cdg//fco az 9mar27+1 jfk\n")
+    == "JFK BA178 01MAR27 1830-0630+1 xLHR B6 02MAR27 CDG // FCO AZ 09MAR27+1 JFK"
+}
+
+test "an overland gap is no flight" {
+  flights = parse("JFK BA 01MAR27 LHR // CDG AF 09MAR27 JFK")
+  expect flights.map(flight => "{flight.origin}-{flight.destination}") == ["JFK-LHR", "CDG-JFK"]
+}
+
+test "either side of a gap may have the x" {
+  gap = each("xLHR//LGW", "LHR//xLGW", "xLHR // xLGW")
+  expect standard("JFK BA 01MAR27 {gap} BA 01MAR27 FCO")
+    == "JFK BA 01MAR27 xLHR // LGW BA 01MAR27 FCO"
+}
+
+test "a code that starts with X isn't a mark" {
+  text = "XIY X3 01MAR27 XMN XQ 05MAR27 xXIY MU 05MAR27 XRY"
+  expect parse(text).map(flight => flight.follows_x) == [false, false, true]
+  expect standard(text) == text
+}
+
+test "a flight may land the day before it leaves" {
+  expect parse("HND NH 02MAR27 0030-1230-1 HNL")[0].schedule.day_shift == -1
+  expect standard("HND NH 2027-03-02-1 HNL") == "HND NH 02MAR27-1 HNL"
+}
+
+test "a routing that can't be read says why" {
+  expect parse("") fails :ends_early(:airport)
+  expect parse("JFK") fails :ends_early(:carrier)
+  expect parse("JFK BA") fails :ends_early(:date)
+  expect parse("JFK BA 01MAR27") fails :ends_early(:airport)
+  expect parse("JFK LHR") fails :unexpected(:carrier, "LHR")
+  expect parse("JFK 01MAR27 LHR") fails :unexpected(:carrier, "01MAR27")
+  expect parse("JFKK BA 01MAR27 LHR") fails :unexpected(:airport, "JFKK")
+  expect parse("JFK Bé 01MAR27 LHR") fails :unexpected(:carrier, "Bé")
+  expect parse("JFK BA 01MAR27 LHR // CDG // FCO AZ 09MAR27 JFK") fails :unexpected(:carrier, "//")
+  expect parse("xJFK BA 01MAR27 LHR") fails :mark_at_end("JFK")
+  expect parse("JFK BA 01MAR27 xLHR") fails :mark_at_end("LHR")
+  expect parse("// JFK BA 01MAR27 LHR") fails :gap_at_end
+  expect parse("JFK BA 01MAR27 LHR // CDG") fails :gap_at_end
+  expect parse("JFK BA 01MAR27 JFK") fails :flight_to_itself("JFK")
+}
+
+test "a date has to exist, and have its year" {
+  date = each("01MAR", "29FEB27", "00MAR27", "MAR27", "01MAR027", "2027-13-01", "01MAR27+10")
+  expect parse("JFK BA {date} LHR") fails :unexpected(:date, _)
+}
+
+test "times come as a pair" {
+  times = each("1830", "1830-", "2400-0630", "1860-0630", "830-0930", "18.30-06.30")
+  expect parse("JFK BA 01MAR27 {times} LHR") fails :unexpected(:times, _)
+}
+
+type Code = jfk | lhr | xiy | xxx
+type Minute = Int where 0 <= it < 1440
+
+data Hop {
+  origin: Code,
+  destination: Code,
+  number: u16?,
+  date: time.Date,
+  times: (Minute, Minute)?,
+  day_shift: DayShift,
+  follows_x: Bool,
+}
+
+fn Code.airport(self) -> AirportCode {
+  AirportCode.of(@name.upper_ascii()) else panic("it's a code")
+}
+
+fn clock(minute: Minute) -> time.TimeOfDay {
+  time.TimeOfDay.from_ms_since_midnight(minute * 60_000)
+}
+
+test "the standard spelling reads back as the same flights" (hops: List<Hop>) {
+  var flights = List<Flight>()
+  for hop in hops.filter(hop => hop.origin != hop.destination) {
+    times = hop.times.map(pair => Times { departure: clock(pair.0), arrival: clock(pair.1) })
+    flights.push(Flight {
+      origin: hop.origin.airport(),
+      destination: hop.destination.airport(),
+      carrier: "X3",
+      number: hop.number.map(number => "{number}") else "",
+      schedule: Schedule { date: hop.date, times, day_shift: hop.day_shift },
+      follows_x: hop.follows_x and not flights.is_empty(),
+    })
+  }
+
+  if not flights.is_empty() { expect parse(format(flights)) == flights }
+}
+
+test "a damaged routing is refused, or reads back the same" (position: u16, damage: Text) {
+  text = "JFK BA178 01MAR27 18:30-0630+1 x/LHR B6 2027-03-02-1 CDG//FCO AZ 9MAR2027 JFK"
+  at = Int(position) % text.size
+  flights = parse("{text[..at]}{damage}{text[at + 1..]}") catch _ { return }
+  expect parse(format(flights)) == flights
+}
