@@ -1,0 +1,52 @@
+import ./samples
+
+fn parse_rows(rows: Str) -> Airports {
+  parse("city,airports,zone,time_zone,latitude,longitude\n{rows}")
+}
+
+fn miles(from: Str, to: Str) -> Int? {
+  world = samples.world()
+  miles_between(try world.city_of(from), try world.city_of(to))
+}
+
+test "a city's airports are one place" {
+  airports = parse_rows("London, lhr  LGW , Europe, Europe/London, 51.5, -0.1\r\n")
+  expect airports.city_of(each("LHR", "LGW"))?.name == "London"
+  expect airports.city_of("LCY") is none
+}
+
+test "distances are close to the published ones" {
+  expect miles("JFK", "EWR") == 0
+  expect miles("JFK", "LHR") is some(3455..=3470)
+  expect miles("LAX", "SYD") is some(7490..=7510)
+  expect miles("HNL", "HND") is some(3845..=3865)  // This crosses the date line.
+}
+
+test "a distance is the same both ways" (a: City, b: City) {
+  expect miles_between(a, b) == miles_between(b, a)
+  expect miles_between(a, a) == 0
+}
+
+test "opposite sides of the world have a distance" (city: City) {
+  longitude = if city.longitude > 0.0 { city.longitude - 180.0 } else { city.longitude + 180.0 }
+  expect miles_between(city, City { ..city, latitude: -city.latitude, longitude }) == 12_437
+}
+
+test "a file that contradicts itself is refused" {
+  london = "London,LHR,Europe,Europe/London,51.5,-0.1\n"
+  expect parse_rows("{london}LONDON,LGW,Europe,UTC,0,0") fails :repeated_city("LONDON")
+  expect parse_rows("{london}Paris,CDG lhr,Europe,UTC,0,0") fails :repeated_airport("LHR")
+  expect parse_rows("{london}Paris,CDG,europe,UTC,0,0") fails :two_spellings("Europe", "europe")
+}
+
+test "a bad cell is refused" {
+  expect parse_rows("Paris,LFPG,Europe,UTC,0,0") fails :bad_code("Paris", "LFPG")
+  expect parse_rows("Paris,CDG,Europe,Paris,0,0") fails :unknown_time_zone("Paris", "Paris")
+  row = each(
+    "Paris,,Europe,UTC,0,0",
+    "Paris,CDG,Europe,UTC,91,0",
+    "Paris,CDG,Europe,UTC,0,NaN",
+    "Paris",
+  )
+  expect parse_rows(row) fails :malformed(_)
+}
