@@ -1,0 +1,91 @@
+// Puts a routing's flights on the map, and turns their local dates and times into real moments.
+import time
+import zone
+import ./airports { Airports, City }
+import ./routing { Flight }
+
+// When something may happen. That's one moment if its time is given, and a whole day if it isn't.
+pub data Window { earliest: Moment, latest: Moment } where earliest <= latest
+
+pub data Leg { flight: Flight, origin: City, destination: City, departure: Window, arrival: Window }
+
+pub type LegError =
+  | unknown_airport(Text)
+  | no_such_time(airport: Text, date: time.Date)
+  | past_the_calendar
+  | lands_before_leaving(origin: Text, destination: Text)
+  | leaves_before_arriving(origin: Text, destination: Text)
+
+pub fn LegError.message(self) -> Text {
+  match self {
+    :unknown_airport(code) => "{code} isn't in the airports file"
+    :no_such_time(airport, date) =>
+      "the clocks at {airport} skip that time on {routing.format_date(date)}"
+    :past_the_calendar => "a date is too close to the end of the calendar"
+    :lands_before_leaving(origin, destination) =>
+      "{origin}-{destination} lands before it leaves: if it lands on a later date, add +1 or +2"
+    :leaves_before_arriving(origin, destination) =>
+      "{origin}-{destination} leaves before the previous flight lands"
+  }
+}
+
+fn days_later(date: time.Date, days: Int) -> time.Date {
+  date.plus_days(days) else fail LegError.past_the_calendar
+}
+
+// Returns none if the clocks skip the time, or the whole date.
+fn window(clocks: zone.Zone, date: time.Date, clock: time.TimeOfDay?) -> Window? {
+  (earliest, latest) = match clock {
+    none => (clocks.start_of_day(date), clocks.start_of_day(days_later(date, 1)) - 1m)
+    some(given) => match clocks.to_moment(zone.LocalTime { date, time: given }) {
+      :unique(moment) => (moment, moment)
+      :ambiguous(first, second) => (first, second)
+      :skipped(_, _) => return none
+    }
+  }
+
+  if earliest <= latest { Window { earliest, latest } } else { none }
+}
+
+fn locate(flight: Flight, world: Airports) -> Leg {
+  origin = world.city_of(flight.origin) else fail LegError.unknown_airport(flight.origin)
+  destination =
+    world.city_of(flight.destination) else fail LegError.unknown_airport(flight.destination)
+
+  schedule = flight.schedule
+  arrival_date = days_later(schedule.date, schedule.day_shift)
+  departure = window(world.clocks_in(origin), schedule.date, schedule.times?.departure)
+    else fail LegError.no_such_time(flight.origin, schedule.date)
+  arrival = window(world.clocks_in(destination), arrival_date, schedule.times?.arrival)
+    else fail LegError.no_such_time(flight.destination, arrival_date)
+
+  Leg { flight, origin, destination, departure, arrival }
+}
+
+// Comparing neighbors isn't enough, since a flight with no times may fit either of two that don't
+// fit each other. So this follows the earliest moment at which the traveler can be ready.
+fn check_order(legs: [Leg]) {
+  var ready = (legs.first() else return).departure.earliest
+  for leg in legs {
+    flight = leg.flight
+    if leg.departure.latest < ready {
+      fail LegError.leaves_before_arriving(flight.origin, flight.destination)
+    }
+
+    takeoff = max(ready, leg.departure.earliest)
+    if leg.arrival.latest <= takeoff {
+      fail LegError.lands_before_leaving(flight.origin, flight.destination)
+    }
+
+    ready = max(takeoff, leg.arrival.earliest)
+  }
+}
+
+// Returns a leg for each flight, if they can be flown in that order.
+pub fn of(flights: [Flight], world: Airports) -> List<Leg> {
+  var legs = List<Leg>()
+  for flight in flights { legs.push(locate(flight, world)) }
+
+  check_order(legs)
+  legs
+}

@@ -1,0 +1,50 @@
+import ./samples
+
+fn legs_of(text: Str) -> List<Leg> { of(routing.parse(text), samples.world()) }
+
+fn Window.in_utc(self) -> Text {
+  [@earliest, @latest].map(moment => zone.format("%FT%TZ", moment)).join(" ")
+}
+
+test "times are local to each airport" {
+  leg = legs_of("JFK BA 01MAR27 1830-0630+1 LHR")[0]
+  expect leg.departure.in_utc() == "2027-03-01T23:30:00Z 2027-03-01T23:30:00Z"
+  expect leg.arrival.in_utc() == "2027-03-02T06:30:00Z 2027-03-02T06:30:00Z"
+}
+
+test "a date alone is any minute of that local day" {
+  leg = legs_of("JFK BA 14MAR27+1 LHR")[0]  // New York's clocks go forward that day.
+  expect leg.departure.in_utc() == "2027-03-14T05:00:00Z 2027-03-15T03:59:00Z"
+  expect leg.arrival.in_utc() == "2027-03-15T00:00:00Z 2027-03-15T23:59:00Z"
+}
+
+test "a time that the clocks repeat may be either, and one that they skip is refused" {
+  expect legs_of("JFK AA 07NOV27 0130-0500 MIA")[0].departure.in_utc()
+    == "2027-11-07T05:30:00Z 2027-11-07T06:30:00Z"
+  expect legs_of("JFK AA 14MAR27 0230-0600 MIA") fails :no_such_time("JFK", _)
+}
+
+test "dates may go backward across the date line" {
+  expect legs_of("HND NH 02MAR27 0030-1230-1 HNL HA 01MAR27 1500-2230 LAX").size == 2
+}
+
+test "flights have to be in order" {
+  expect legs_of("JFK BA 01MAR27 1830-0630 LHR") fails :lands_before_leaving("JFK", "LHR")
+  expect legs_of("JFK BA 01MAR27 1000-1500 LHR") fails :lands_before_leaving("JFK", "LHR")
+  expect legs_of("JFK BA 01MAR27+1 LHR BA 01MAR27 CDG") fails :leaves_before_arriving("LHR", "CDG")
+  expect legs_of(
+    "JFK AA 01MAR27 1800-1900 BOS AA 01MAR27 DCA AA 01MAR27 0900-1200 MIA"
+  ) fails :leaves_before_arriving("DCA", "MIA")
+}
+
+test "an airport or a date that isn't known is refused" {
+  text = each("ZZZ BA 01MAR27 LHR", "LHR BA 01MAR27 ZZZ")
+  expect legs_of(text) fails :unknown_airport("ZZZ")
+  expect legs_of("JFK BA 31DEC9999+1 LHR") fails :past_the_calendar
+}
+
+test "any schedule is placed or refused" (schedule: routing.Schedule) {
+  flight = Flight { origin: "AKL", destination: "HNL", carrier: "NZ", schedule }
+  legs = of([flight], samples.world()) catch LegError(_) { return }
+  expect legs[0].departure.earliest < legs[0].arrival.latest
+}
