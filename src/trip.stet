@@ -1,0 +1,96 @@
+// A trip's flights, and the stops between them.
+import ./airports { City }
+import ./legs { Leg }
+import ./routing
+
+// How long a stop lasts. The two differ if a flight beside it has no times.
+pub data Length { shortest: Duration, longest: Duration } where shortest <= longest
+
+// A stay is a stop that's too long to be a connection. It's the turnaround or else a stopover.
+pub type StopKind = connection | stay
+
+// The time between two flights, which includes any travel overland.
+pub data Stop {
+  arrival_airport: Text,
+  arrival_city: City,
+  departure_airport: Text,
+  departure_city: City,
+  length: Length,
+  kind: StopKind,
+  is_marked: Bool,
+}
+
+pub fn Stop.changes_airport(self) -> Bool { @arrival_airport != @departure_airport }
+
+pub fn Stop.changes_city(self) -> Bool { @arrival_city.name != @departure_city.name }
+
+pub fn Stop.contradicts_mark(self) -> Bool { @is_marked != (@kind == :connection) }
+
+// stops[i] is between legs[i] and legs[i + 1].
+pub type Trip { pub readonly legs: List<Leg>, pub readonly stops: List<Stop> }
+  claim @legs.size == @stops.size + 1
+
+// A stop that may be on either side of the limit.
+pub data UnclearStop { airport: Text, has_times: Bool }
+
+pub fn UnclearStop.message(self) -> Text {
+  reason = if @has_times {
+    "the clocks go back, so a time beside it happens twice"
+  } else {
+    "give the times of the flights before and after it, as in 1830-0630+1"
+  }
+
+  "can't tell whether the stop at {@airport} is a connection: {reason}"
+}
+
+// Returns none if the stop may be on either side of the limit.
+fn kind_of(length: Length, max_connection: Duration) -> StopKind? {
+  if length.longest <= max_connection { return :connection }
+  if length.shortest > max_connection { return :stay }
+  none
+}
+
+fn stop_between(before: Leg, after: Leg, max_connection: Duration) -> Stop {
+  length = Length {
+    shortest: after.departure.earliest - before.arrival.latest,
+    longest: after.departure.latest - before.arrival.earliest,
+  }
+
+  kind = kind_of(length, max_connection) else fail UnclearStop {
+    airport: before.flight.destination,
+    has_times: before.flight.schedule.times is not none and after.flight.schedule.times is not none,
+  }
+
+  Stop {
+    arrival_airport: before.flight.destination,
+    arrival_city: before.destination,
+    departure_airport: after.flight.origin,
+    departure_city: after.origin,
+    length,
+    kind,
+    is_marked: after.flight.follows_x,
+  }
+}
+
+pub fn Trip.new(take flown: List<Leg>, max_connection: Duration) -> Trip {
+  require not flown.is_empty()
+
+  var stops = List<Stop>()
+  for at in 1..flown.size {
+    stops.push(stop_between(flown[at - 1], flown[at], max_connection))
+  }
+
+  Trip { legs: flown, stops }
+}
+
+pub fn Trip.origin(self) -> read City { @legs[0].origin }
+
+pub fn Trip.end(self) -> read City { @legs[@legs.size - 1].destination }
+
+// Returns the flights with an x at each real connection, and nowhere else.
+pub fn Trip.standard_flights(self) -> List<routing.Flight> {
+  List.filled_by(@legs.size, at => routing.Flight {
+    ..@legs[at].flight,
+    follows_x: at > 0 and @stops[at - 1].kind == :connection,
+  })
+}

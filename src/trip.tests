@@ -1,0 +1,57 @@
+import ./samples { trip_of }
+
+fn only_stop(text: Str, max_connection: Duration = 24h) -> Stop {
+  trip_of(text, max_connection).stops[0]
+}
+
+test "a stop of exactly the limit is a connection, whatever its mark" {
+  mark = each("x", "")
+  arrival = "JFK BA 01MAR27 1830-0630+1 {mark}LHR"
+  expect only_stop("{arrival} BA 03MAR27 0630-0900 CDG").kind == :connection
+  expect only_stop("{arrival} BA 03MAR27 0631-0900 CDG").kind == :stay
+  expect only_stop("{arrival} BA 02MAR27 1031-1300 CDG", 4h).kind == :stay
+}
+
+test "a mark is flagged only if it's wrong" {
+  expect not only_stop("JFK BA 01MAR27 xLHR BA 01MAR27 CDG").contradicts_mark()
+  expect not only_stop("JFK BA 01MAR27 LHR BA 05MAR27 CDG").contradicts_mark()
+  expect only_stop("JFK BA 01MAR27 xLHR BA 05MAR27 CDG").contradicts_mark()
+  expect only_stop("JFK BA 01MAR27 LHR BA 01MAR27 CDG").contradicts_mark()
+}
+
+test "a stop's length allows for a change of the clocks" {
+  spring = only_stop("JFK BA 26MAR27 2100-0900+1 LHR BA 28MAR27 0930-1200 CDG")
+  expect spring.length.longest == 23h + 30m and spring.kind == :connection
+  autumn = only_stop("JFK BA 29OCT27 2100-0900+1 LHR BA 31OCT27 0830-1100 CDG")
+  expect autumn.length.longest == 24h + 30m and autumn.kind == :stay
+}
+
+test "an overland gap is timed across its time zones" {
+  stop = only_stop("JFK BA 01MAR27 2100-0900+1 LHR // CDG AF 03MAR27 0930-1200 FCO")
+  expect stop.length == Length { shortest: 23h + 30m, longest: 23h + 30m }
+  expect stop.changes_city()
+}
+
+test "dates alone settle a stop only if any times would" {
+  expect only_stop("JFK BA 01MAR27+1 LHR BA 02MAR27 CDG").kind == :connection
+  expect only_stop("JFK BA 01MAR27+1 LHR BA 04MAR27 CDG").kind == :stay
+  expect only_stop("JFK BA 01MAR27+1 xLHR BA 03MAR27 CDG") fails UnclearStop {
+    airport: "LHR",
+    has_times: false,
+  }
+
+  expect only_stop("JFK BA 01MAR27+1 xLHR BA 02MAR27 CDG", 4h) fails UnclearStop { .. }
+}
+
+test "a repeated time is refused only if it matters" {
+  expect only_stop("BOS AA 06NOV27 1900-2000 JFK AA 07NOV27 0130-0500 MIA").kind == :connection
+  expect only_stop("BOS AA 06NOV27 0100-0200 JFK AA 07NOV27 0130-0500 MIA") fails UnclearStop {
+    airport: "JFK",
+    has_times: true,
+  }
+}
+
+test "the standard routing has the marks mended" {
+  mended = trip_of("JFK BA 01MAR27 LHR // LGW BA 01MAR27 xFCO AZ 09MAR27 ATH").standard_flights()
+  expect routing.format(mended) == "JFK BA 01MAR27 xLHR // LGW BA 01MAR27 FCO AZ 09MAR27 ATH"
+}
