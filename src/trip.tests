@@ -43,6 +43,10 @@ test "dates alone settle a stop only if any times would" {
   expect only_stop("JFK BA 01MAR27+1 xLHR BA 02MAR27 CDG", 4h) fails UnclearStop { .. }
 }
 
+test "one date may be more than 24 hours" {
+  expect only_stop("BOS AA 07NOV27 xJFK AA 07NOV27 MIA") fails UnclearStop { .. }
+}
+
 test "a repeated time is refused only if it matters" {
   expect only_stop("BOS AA 06NOV27 1900-2000 JFK AA 07NOV27 0130-0500 MIA").kind == :connection
   expect only_stop("BOS AA 06NOV27 0100-0200 JFK AA 07NOV27 0130-0500 MIA") fails UnclearStop {

@@ -1,0 +1,94 @@
+// Finds a trip's turnaround, and what kind of trip it is. This looks at cities and never at
+// airports, so a city's airports are all the same place.
+import ./airports { City, miles_between }
+import ./trip { Stop, Trip }
+
+pub table Kind | description: Str {
+  one_way      | "one way"
+  round_trip   | "round trip"
+  open_jaw     | "open jaw"
+}
+
+// The two cities that an open jaw leaves unjoined.
+pub data Jaw { from: City, to: City }
+
+// Stops are given by their positions in the trip.
+pub data Journey { kind: Kind, turnaround: Size?, stopovers: List<Size>, jaws: List<Jaw> }
+
+fn ends_at_home(route: Trip) -> Bool { route.origin().name == route.end().name }
+
+fn miles_out(route: Trip, stop: Stop) -> airports.Miles {
+  miles_between(route.origin(), stop.arrival_city)
+}
+
+fn miles_back(route: Trip, stop: Stop) -> airports.Miles {
+  miles_between(stop.departure_city, route.end())
+}
+
+// A trip that comes home has to turn somewhere, even if it never stays. Any other trip turns back
+// only at a stay that's farther from both of its ends than they are from each other.
+fn can_turn_at(route: Trip, stop: Stop) -> Bool {
+  if ends_at_home(route) { return true }
+  ends_apart = miles_between(route.origin(), route.end())
+  stop.kind == :stay
+    and ends_apart < miles_out(route, stop)
+    and ends_apart < miles_back(route, stop)
+}
+
+fn is_stay_away(route: Trip, stop: Stop) -> Bool {
+  home = route.origin().name
+  stop.kind == :stay and (stop.arrival_city.name != home or stop.departure_city.name != home)
+}
+
+// A stay away from home beats any other stop, then a farther stop wins, and then a longer one.
+fn rank(route: Trip, stop: Stop) -> (Bool, Int, Duration) {
+  (
+    is_stay_away(route, stop),
+    miles_out(route, stop) + miles_back(route, stop),
+    stop.length.shortest,
+  )
+}
+
+// Of stops that rank the same, this returns the first.
+fn find_turnaround(route: Trip) -> Size? {
+  var best: Size? = none
+  for at, stop in route.stops {
+    if not can_turn_at(route, stop) { continue }
+    if best is some(leader) and rank(route, stop) <= rank(route, route.stops[leader]) { continue }
+    best = at
+  }
+
+  best
+}
+
+fn find_jaws(route: Trip, turnaround: Stop) -> List<Jaw> {
+  var jaws = List<Jaw>()
+  if turnaround.changes_city() {
+    jaws.push(Jaw { from: turnaround.arrival_city, to: turnaround.departure_city })
+  }
+
+  if not ends_at_home(route) { jaws.push(Jaw { from: route.end(), to: route.origin() }) }
+  jaws
+}
+
+fn find_stopovers(route: Trip, turnaround: Size?) -> List<Size> {
+  var stopovers = List<Size>()
+  for at, stop in route.stops {
+    if stop.kind == :stay and turnaround != at { stopovers.push(at) }
+  }
+
+  stopovers
+}
+
+pub fn classify(route: Trip) -> Journey {
+  turnaround = find_turnaround(route)
+  stopovers = find_stopovers(route, turnaround)
+  at = turnaround else return Journey { kind: :one_way, turnaround, stopovers, jaws: [] }
+  jaws = find_jaws(route, route.stops[at])
+  Journey {
+    kind: if jaws.is_empty() { :round_trip } else { :open_jaw },
+    turnaround,
+    stopovers,
+    jaws,
+  }
+}
