@@ -1,7 +1,21 @@
 // These tests run the real main on a simulated machine.
-import server/scenarios { CommandResult, run_command }
+import server/scenarios { CommandResult, run_command, start_command, write_file }
+import ./samples
 
-fn with_tool(scene: fn()) { scenarios.run(main, autostart: false, scene) }
+const rules_file: [u8] = embed "../examples/rules.json"
+
+fn with_tool(scene: fn()) {
+  scenarios.run(
+    main,
+    autostart: false,
+    files: [("airports.csv", samples.airports_file), ("rules.json", rules_file)],
+    scene,
+  )
+}
+
+fn check(arguments: Str, input: [u8] = []) -> CommandResult {
+  run_command("--airports airports.csv --rules rules.json {arguments}", input)
+}
 
 fn refusal(message: Str) -> CommandResult {
   CommandResult { exit_code: 2, stderr: "award-route: {message}\n" }
@@ -9,18 +23,65 @@ fn refusal(message: Str) -> CommandResult {
 
 test "the routing is one argument, several, or standard input" with scenarios {
   with_tool(() => {
-    expected = run_command("'jfk ba 1mar27 lhr'")
+    expected = check("'jfk ba 1mar27 lhr'")
     expect expected.exit_code == 0 and expected.stdout.contains("JFK BA 01MAR27 LHR\n")
-    expect run_command("jfk ba 1mar27 lhr") == expected
-    expect run_command("", input: "\u{feff}jfk ba\r\n1mar27 lhr\r\n") == expected
+    expect check("jfk ba 1mar27 lhr") == expected
+    expect check("", input: "\u{feff}jfk ba\r\n1mar27 lhr\r\n") == expected
   })
 }
 
 test "a routing that can't be read exits with 2" with scenarios {
   with_tool(() => {
-    expect run_command("JFK BA 01MAR LHR")
+    expect check("JFK BA 01MAR LHR")
       == refusal(`expected a date with its year, such as 01MAR27, but found "01MAR"`)
-    expect run_command("") == refusal("expected an airport, such as LHR, but the routing ends")
-    expect run_command("", input: [0xff]) == refusal("the routing isn't UTF-8 text")
+    expect check("") == refusal("expected an airport, such as LHR, but the routing ends")
+    expect check("", input: [0xff]) == refusal("the routing isn't UTF-8 text")
+  })
+}
+
+test "an open jaw is reported in full" with scenarios {
+  with_tool(() => {
+    expect check("jfk ba178 1mar27 1830-0630+1 lhr ba304 2mar27 0845-1100 cdg//fco az 9mar27 ewr")
+      == CommandResult {
+        stdout: """
+          Routing:     JFK BA178 01MAR27 1830-0630+1 xLHR BA304 02MAR27 0845-1100 CDG // FCO AZ 09MAR27 EWR
+          Journey:     open jaw from New York to Paris, back from Rome to New York
+          Turnaround:  CDG // FCO (at least 6d 13h)
+          Segments:    3 flown
+          Overland:    1: CDG // FCO
+          Stopovers:   0
+          Connections: 1: LHR (2h 15m)
+          Flagged:     LHR has no x, but is a connection (2h 15m)
+
+          """,
+      }
+  })
+}
+
+test "a trip that can't be placed or timed exits with 2" with scenarios {
+  with_tool(() => {
+    expect check("JFK BA 01MAR27 ZZZ") == refusal("ZZZ isn't in the airports file")
+    expect check("JFK BA 01MAR27 xLHR BA 02MAR27 CDG") == refusal(
+      "can't tell whether the stop at LHR is a connection: "
+        + "give the times of the flights before and after it, as in 1830-0630+1"
+    )
+  })
+}
+
+test "a bad file is named" with scenarios {
+  with_tool(() => {
+    expect run_command("-a lost.csv -r rules.json") == refusal("lost.csv: no such file or folder")
+    write_file("rules.json", `{"program": "P", "max_connection_hours": -1}`)
+    expect check("") == refusal(`rules.json: "max_connection_hours": can't be negative`)
+    write_file("airports.csv", samples.airports_file + "Luton,LHR,Europe,UTC,0,0".bytes)
+    expect check("") == refusal("airports.csv: LHR is listed twice")
+  })
+}
+
+test "a report that can't be written exits with 3" with scenarios {
+  with_tool(() => {
+    process = start_command("-a airports.csv -r rules.json JFK BA 01MAR27 LHR")
+    process.close_output()
+    expect process.wait_for_exit(1m) == 3
   })
 }

@@ -18,10 +18,13 @@ expect_text() {
   grep -qF -- "$2" "$1" || { echo "expected '$2' in $1, but got: $(cat "$1")"; exit 1; }
 }
 
-expect_exit 0 "$PROGRAM" jfk ba 1mar27 lhr
+examples=$(dirname "$0")/../examples
+check() { "$PROGRAM" --airports "$examples/airports.csv" --rules "$examples/rules.json" "$@"; }
+
+expect_exit 0 check jfk ba 1mar27 lhr
 expect_text out 'JFK BA 01MAR27 LHR'
 
-expect_exit 2 "$PROGRAM" jfk lhr
+expect_exit 2 check jfk lhr
 expect_text err 'expected a carrier'
 
 expect_exit 0 "$PROGRAM" --help

@@ -1,0 +1,4 @@
+{
+  "program": "Example Miles",
+  "max_connection_hours": 24
+}

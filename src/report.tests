@@ -1,0 +1,11 @@
+test "a length leaves out its empty units" {
+  expect format_duration(0m) == "0m"
+  expect format_duration(135m) == "2h 15m"
+  expect format_duration(24h) == "1d"
+  expect format_duration(48h + 5m) == "2d 5m"
+}
+
+test "a name can't add a line or move the cursor" {
+  text = line("Journey", "a\nb\u{1b}[2J")
+  expect text.lines().size == 1 and not text.has('\u{1b}')
+}

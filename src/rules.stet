@@ -1,0 +1,24 @@
+// The rules file, in which a mileage program states its award rules.
+import json { Json }
+import ./airports
+
+pub type Limit = Int where it >= 0, "can't be negative"
+
+pub data Rules { program: airports.Name, max_connection_hours: Limit }
+
+Rules is Json
+
+pub fn Rules.max_connection(self) -> Duration { 1h * @max_connection_hours }
+
+pub type RulesError = malformed(Text)
+
+pub fn RulesError.message(self) -> Text {
+  match self {
+    :malformed(reason) => reason
+  }
+}
+
+// A misspelled rule is refused, since skipping it would pass trips that break it.
+pub fn parse(text: Str) -> Rules {
+  json.decode_strict<Rules>(text) catch e { fail RulesError.malformed("{e}") }
+}
