@@ -1,4 +1,11 @@
 {
   "program": "Example Miles",
-  "max_connection_hours": 24
+  "max_connection_hours": 24,
+  "journeys": ["one_way", "round_trip", "open_jaw"],
+  "max_segments": 6,
+  "max_segments_each_way": 4,
+  "max_stopovers": 1,
+  "max_one_way_stopovers": 0,
+  "max_overland_gaps": 1,
+  "max_open_jaws": 1
 }

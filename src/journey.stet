@@ -1,5 +1,6 @@
 // Finds a trip's turnaround, and what kind of trip it is. This looks at cities and never at
 // airports, so a city's airports are all the same place.
+import json { Json }
 import ./airports { City, miles_between }
 import ./trip { Stop, Trip }
 
@@ -8,6 +9,8 @@ pub table Kind | description: Str {
   round_trip   | "round trip"
   open_jaw     | "open jaw"
 }
+
+pub Kind is Json
 
 // The two cities that an open jaw leaves unjoined.
 pub data Jaw { from: City, to: City }
@@ -91,4 +94,30 @@ pub fn classify(route: Trip) -> Journey {
     stopovers,
     jaws,
   }
+}
+
+// A one-way trip has one of these, and any other has two. `stops` are those between its ends.
+pub data Direction { name: Text, from: City, to: City, stops: List<Stop> }
+
+pub fn Direction.segments(self) -> Int { @stops.size + 1 }
+
+pub fn directions(route: Trip, turnaround: Size?) -> List<Direction> {
+  at = turnaround else return [
+    Direction { name: "trip", from: route.origin(), to: route.end(), stops: route.stops },
+  ]
+  turn = route.stops[at]
+  [
+    Direction {
+      name: "outbound",
+      from: route.origin(),
+      to: turn.arrival_city,
+      stops: route.stops[..at],
+    },
+    Direction {
+      name: "return",
+      from: turn.departure_city,
+      to: route.end(),
+      stops: route.stops[at + 1..],
+    },
+  ]
 }

@@ -3,6 +3,7 @@ import cli
 import io
 import system
 import ./airports
+import ./breaches
 import ./journey
 import ./legs
 import ./report
@@ -56,8 +57,10 @@ fn run(options: Options) -> u8 {
   flown = legs.of(flights, world) catch e { fail BadInput { message: e.message() } }
   route = Trip(flown, award.max_connection()) catch e { fail BadInput { message: e.message() } }
 
-  io.write_stdout(report.format(route, journey.classify(route)))
-  0
+  found = journey.classify(route)
+  broken = breaches.find(award, route, found)
+  io.write_stdout(report.format(route, found, award.program, broken))
+  if broken.is_empty() { 0 } else { 1 }
 }
 
 fn report_error(exit_code: u8, message: Str) -> u8 {

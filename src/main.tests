@@ -52,6 +52,31 @@ test "an open jaw is reported in full" with scenarios {
           Stopovers:   0
           Connections: 1: LHR (2h 15m)
           Flagged:     LHR has no x, but is a connection (2h 15m)
+          Result:      valid for Example Miles
+
+          """,
+      }
+  })
+}
+
+test "every broken rule is listed, and the exit code is 1" with scenarios {
+  with_tool(() => {
+    expect check("JFK BA 01APR27 xLHR // CDG AF 05APR27 FRA // FCO AZ 09APR27 DEL")
+      == CommandResult {
+        exit_code: 1,
+        stdout: """
+          Routing:     JFK BA 01APR27 LHR // CDG AF 05APR27 FRA // FCO AZ 09APR27 DEL
+          Journey:     one way from New York to Delhi
+          Turnaround:  none
+          Segments:    3 flown
+          Overland:    2: LHR // CDG, FRA // FCO
+          Stopovers:   2: LHR // CDG (at least 2d 23h 1m), FRA // FCO (at least 3d 1m)
+          Connections: 0
+          Flagged:     LHR // CDG is marked x, but is too long for a connection (at least 2d 23h 1m)
+          Broken:      max_stopovers: 2 stopovers, and the limit is 1
+          Broken:      max_one_way_stopovers: 2 stopovers on a one-way trip, and the limit is 0
+          Broken:      max_overland_gaps: 2 overland gaps between cities, and the limit is 1
+          Result:      not valid for Example Miles, 3 rules broken
 
           """,
       }

@@ -1,5 +1,6 @@
 // Words what was found, for the agent to read.
 import printf
+import ./breaches { Breach }
 import ./journey { Journey }
 import ./routing
 import ./trip { Stop, Trip }
@@ -24,20 +25,12 @@ fn format_length(stop: Stop) -> Text {
   }
 }
 
-fn place(stop: Stop) -> Text {
-  if stop.changes_airport() {
-    "{stop.arrival_airport} // {stop.departure_airport}"
-  } else {
-    stop.arrival_airport
-  }
-}
-
-fn describe_stop(stop: Stop) -> Text { "{place(stop)} ({format_length(stop)})" }
+fn describe_stop(stop: Stop) -> Text { "{stop.place()} ({format_length(stop)})" }
 
 fn describe_mark(stop: Stop) -> Text {
   match stop.kind {
-    :connection => "{place(stop)} has no x, but is a connection ({format_length(stop)})"
-    :stay => "{place(stop)} is marked x, but is too long for a connection ({format_length(stop)})"
+    :connection => "{stop.place()} has no x, but is a connection ({format_length(stop)})"
+    :stay => "{stop.place()} is marked x, but is too long for a connection ({format_length(stop)})"
   }
 }
 
@@ -62,13 +55,23 @@ fn line(label: Str, value: Str) -> Text {
   "{"{label}:".pad_end(label_width)}{printf.replace_control_chars(value)}\n"
 }
 
-pub fn format(route: Trip, found: Journey) -> Text {
+fn verdict(program: Str, broken: [Breach]) -> Text {
+  if broken.is_empty() { return "valid for {program}" }
+  "not valid for {program}, {broken.size.with_noun("rule", "rules")} broken"
+}
+
+pub fn format(route: Trip, found: Journey, program: Str, broken: [Breach]) -> Text {
   stops = route.stops
   var text = line("Routing", routing.format(route.standard_flights()))
   text.add(line("Journey", describe_journey(route, found)))
   text.add(line("Turnaround", found.turnaround.map(at => describe_stop(stops[at])) else "none"))
   text.add(line("Segments", "{route.legs.size} flown"))
-  text.add(line("Overland", counted(stops.filter(stop => stop.changes_airport()).map(place))))
+  text.add(
+    line(
+      "Overland",
+      counted(stops.filter(stop => stop.changes_airport()).map(stop => stop.place())),
+    )
+  )
   text.add(line("Stopovers", counted(found.stopovers.map(at => describe_stop(stops[at])))))
   text.add(
     line("Connections", counted(stops.filter(stop => stop.kind == :connection).map(describe_stop)))
@@ -77,5 +80,9 @@ pub fn format(route: Trip, found: Journey) -> Text {
     if stop.contradicts_mark() { text.add(line("Flagged", describe_mark(stop))) }
   }
 
-  text
+  for breach in broken {
+    for reason in breach.reasons { text.add(line("Broken", "{breach.rule.name}: {reason}")) }
+  }
+
+  text + line("Result", verdict(program, broken))
 }

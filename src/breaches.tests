@@ -1,0 +1,58 @@
+import ./samples { routing_for, trip_of }
+
+// Returns the reasons that a path breaks a rules file's only rule.
+fn reasons(rule: Str, value: Str, path: Str) -> List<Text> {
+  award = rules.parse("\{\"program\": \"P\", \"max_connection_hours\": 24, \"{rule}\": {value}}")
+  route = trip_of(routing_for(path))
+  broken = find(award, route, journey.classify(route))
+  expect broken.all(breach => breach.rule.name == rule)
+  broken.flat_map(breach => breach.reasons)
+}
+
+test "a program may offer only some kinds of journey" {
+  expect reasons("journeys", `["round_trip"]`, "JFK LHR EWR") == []
+  expect reasons("journeys", `["round_trip"]`, "JFK LHR BOS")
+    == ["open jaw journeys aren't allowed"]
+  expect reasons("journeys", "[]", "JFK LHR") == ["one way journeys aren't allowed"]
+}
+
+test "only flights are segments" {
+  path = "JFK xLHR//LGW CDG//FCO JFK"
+  expect reasons("max_segments", "3", path) == []
+  expect reasons("max_segments", "2", path) == ["3 flown segments, and the limit is 2"]
+}
+
+test "each direction has its own count of segments" {
+  path = "JFK xLHR CDG//FCO JFK"
+  expect reasons("max_segments_each_way", "2", path) == []
+  expect reasons("max_segments_each_way", "0", path) == [
+    "2 flown segments on the outbound, and the limit is 0",
+    "1 flown segment on the return, and the limit is 0",
+  ]
+  expect reasons("max_segments_each_way", "1", "JFK LHR DEL")
+    == ["2 flown segments on the trip, and the limit is 1"]
+}
+
+test "the turnaround and connections use up no stopover" {
+  expect reasons("max_stopovers", "0", "JFK xLHR DEL JFK") == []
+  expect reasons("max_stopovers", "1", "JFK LHR DEL JFK") == []
+  expect reasons("max_stopovers", "0", "JFK LHR DEL JFK") == ["1 stopover, and the limit is 0"]
+}
+
+test "one-way trips may have a lower limit" {
+  expect reasons("max_one_way_stopovers", "0", "JFK LHR DEL JFK") == []
+  expect reasons("max_one_way_stopovers", "0", "JFK LHR DEL")
+    == ["1 stopover on a one-way trip, and the limit is 0"]
+}
+
+test "a change of airport in one city is no gap between cities" {
+  expect reasons("max_overland_gaps", "0", "JFK LHR//LGW JFK") == []
+  expect reasons("max_overland_gaps", "0", "JFK LHR//CDG JFK")
+    == ["1 overland gap between cities, and the limit is 0"]
+}
+
+test "each open end is a jaw" {
+  expect reasons("max_open_jaws", "0", "JFK LHR") == []
+  expect reasons("max_open_jaws", "1", "JFK LHR//CDG EWR") == []
+  expect reasons("max_open_jaws", "1", "JFK LHR//CDG BOS") == ["2 open jaws, and the limit is 1"]
+}
