@@ -7,5 +7,11 @@
   "max_stopovers": 1,
   "max_one_way_stopovers": 0,
   "max_overland_gaps": 1,
-  "max_open_jaws": 1
+  "max_open_jaws": 1,
+  "open_jaws_within_zone": true,
+  "no_home_zone_stopovers": true,
+  "no_stopover_zones": ["Hawaii"],
+  "forbidden_transits": [
+    { "between": ["North America", "Europe"], "via": ["Asia", "Middle East", "South America"] }
+  ]
 }

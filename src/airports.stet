@@ -90,6 +90,8 @@ fn Airports.add(edit self, row: Row) {
 
 pub fn Airports.city_of(self, airport: Str) -> read City? { @cities.get(airport) }
 
+pub fn Airports.has_zone(self, name: Str) -> Bool { @cities.any((_, city) => city.zone == name) }
+
 pub fn Airports.clocks_in(self, city: City) -> read zone.Zone {
   @clocks.get(city.time_zone) else panic("a city's time zone is loaded with it")
 }

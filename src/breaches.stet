@@ -1,6 +1,6 @@
 // Checks a trip against a program's rules.
-import ./journey { Journey }
-import ./rules { Limit, Rules }
+import ./journey { Direction, Journey }
+import ./rules { Limit, Rules, Transit }
 import ./trip { Trip }
 
 // Each has its name in the rules file. Breaches are listed in this order.
@@ -12,6 +12,10 @@ pub type Rule =
   | max_one_way_stopovers
   | max_overland_gaps
   | max_open_jaws
+  | open_jaws_within_zone
+  | no_home_zone_stopovers
+  | no_stopover_zones
+  | forbidden_transits
 
 // A broken rule, with a reason for each place where the trip breaks it.
 pub data Breach { rule: Rule, reasons: List<Text> }
@@ -43,6 +47,38 @@ fn long_directions(award: Rules, route: Trip, found: Journey) -> List<Text> {
   )
 }
 
+fn jaws_across_zones(found: Journey) -> List<Text> {
+  found.jaws
+    .filter(jaw => jaw.from.zone != jaw.to.zone)
+    .map(jaw => "{jaw.from.name} is in {jaw.from.zone}, but {jaw.to.name} is in {jaw.to.zone}")
+}
+
+fn stopovers_in(zone: Str, route: Trip, found: Journey) -> List<Text> {
+  found.stopovers
+    .filter(at => route.stops[at].touches(zone))
+    .map(at => "the stopover at {route.stops[at].place()} is in {zone}")
+}
+
+fn applies(transit: Transit, direction: Direction) -> Bool {
+  (one, other) = transit.between
+  from = direction.from.zone
+  to = direction.to.zone
+  (from == one and to == other) or (from == other and to == one)
+}
+
+fn passes_through(zone: Str, direction: Direction) -> List<Text> {
+  travel = "the {direction.name} from {direction.from.zone} to {direction.to.zone}"
+  direction.stops
+    .filter(stop => stop.touches(zone))
+    .map(stop => "{travel} passes through {zone} at {stop.place()}")
+}
+
+fn forbidden_passages(transits: [Transit], direction: Direction) -> List<Text> {
+  transits
+    .filter(transit => applies(transit, direction))
+    .flat_map(transit => transit.via.flat_map(zone => passes_through(zone, direction)))
+}
+
 // Returns no reasons if the trip keeps the rule.
 fn reasons_against(rule: Rule, award: Rules, route: Trip, found: Journey) -> List<Text> {
   match rule {
@@ -64,6 +100,19 @@ fn reasons_against(rule: Rule, award: Rules, route: Trip, found: Journey) -> Lis
       over_limit(gaps, award.max_overland_gaps, "overland gap", " between cities")
     }
     :max_open_jaws => over_limit(found.jaws.size, award.max_open_jaws, "open jaw")
+    :open_jaws_within_zone => if award.open_jaws_within_zone {
+      jaws_across_zones(found)
+    } else {
+      []
+    }
+    :no_home_zone_stopovers => if award.no_home_zone_stopovers {
+      stopovers_in(route.origin().zone, route, found)
+    } else {
+      []
+    }
+    :no_stopover_zones => award.no_stopover_zones.flat_map(zone => stopovers_in(zone, route, found))
+    :forbidden_transits => journey.directions(route, found.turnaround)
+      .flat_map(direction => forbidden_passages(award.forbidden_transits, direction))
   }
 }
 

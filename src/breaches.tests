@@ -2,7 +2,10 @@ import ./samples { routing_for, trip_of }
 
 // Returns the reasons that a path breaks a rules file's only rule.
 fn reasons(rule: Str, value: Str, path: Str) -> List<Text> {
-  award = rules.parse("\{\"program\": \"P\", \"max_connection_hours\": 24, \"{rule}\": {value}}")
+  award = rules.parse(
+    "\{\"program\": \"P\", \"max_connection_hours\": 24, \"{rule}\": {value}}",
+    samples.world(),
+  )
   route = trip_of(routing_for(path))
   broken = find(award, route, journey.classify(route))
   expect broken.all(breach => breach.rule.name == rule)
@@ -55,4 +58,37 @@ test "each open end is a jaw" {
   expect reasons("max_open_jaws", "0", "JFK LHR") == []
   expect reasons("max_open_jaws", "1", "JFK LHR//CDG EWR") == []
   expect reasons("max_open_jaws", "1", "JFK LHR//CDG BOS") == ["2 open jaws, and the limit is 1"]
+}
+
+test "a jaw may have to stay in one zone" {
+  expect reasons("open_jaws_within_zone", "true", "JFK LHR//CDG BOS") == []
+  expect reasons("open_jaws_within_zone", "false", "JFK DEL//DXB GRU") == []
+  expect reasons("open_jaws_within_zone", "true", "JFK DEL//DXB GRU") == [
+    "Delhi is in Asia, but Dubai is in Middle East",
+    "São Paulo is in South America, but New York is in North America",
+  ]
+}
+
+test "stopovers may be barred from the zone where the trip starts" {
+  expect reasons("no_home_zone_stopovers", "true", "JFK xORD LAX xORD JFK") == []
+  expect reasons("no_home_zone_stopovers", "false", "JFK BOS LHR") == []
+  expect reasons("no_home_zone_stopovers", "true", "JFK BOS LHR CDG")
+    == ["the stopover at BOS is in North America"]
+}
+
+test "a stopover is in the zones at both ends of its gap" {
+  expect reasons("no_stopover_zones", `["Europe", "Asia"]`, "JFK xLHR DEL JFK") == []
+  expect reasons("no_stopover_zones", `["Europe", "Middle East"]`, "JFK IST//DXB SIN")
+    == ["the stopover at IST // DXB is in Europe", "the stopover at IST // DXB is in Middle East"]
+}
+
+test "a transit is judged in each direction, by the zones at its ends" {
+  rule = `[{"between": ["North America", "Asia"], "via": ["Africa", "Europe"]}]`
+  expect reasons("forbidden_transits", rule, "JFK xDXB DEL JFK") == []
+  expect reasons("forbidden_transits", rule, "JFK xLHR DXB xLHR JFK") == []
+  expect reasons("forbidden_transits", rule, "JFK xLHR DEL JNB JFK") == []  // It turns at JNB.
+  expect reasons("forbidden_transits", rule, "JFK xLHR SIN JNB JFK") == [
+    "the outbound from North America to Asia passes through Europe at LHR",
+    "the return from Asia to North America passes through Africa at JNB",
+  ]
 }

@@ -34,9 +34,9 @@ fn read_airports(file: cli.File) -> airports.Airports {
   airports.parse(text) catch e { fail BadInput { message: "{file.text()}: {e.message()}" } }
 }
 
-fn read_rules(file: cli.File) -> rules.Rules {
+fn read_rules(file: cli.File, world: airports.Airports) -> rules.Rules {
   text = read_text(file.path())
-  rules.parse(text) catch e { fail BadInput { message: "{file.text()}: {e.message()}" } }
+  rules.parse(text, world) catch e { fail BadInput { message: "{file.text()}: {e.message()}" } }
 }
 
 fn read_routing(words: [Text]) -> List<routing.Flight> {
@@ -52,7 +52,7 @@ fn read_routing(words: [Text]) -> List<routing.Flight> {
 
 fn run(options: Options) -> u8 {
   world = read_airports(options.airports_file)
-  award = read_rules(options.rules_file)
+  award = read_rules(options.rules_file, world)
   flights = read_routing(options.words)
   flown = legs.of(flights, world) catch e { fail BadInput { message: e.message() } }
   route = Trip(flown, award.max_connection()) catch e { fail BadInput { message: e.message() } }

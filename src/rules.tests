@@ -1,5 +1,8 @@
+import ./samples
+
 test "the connection limit is in hours" {
-  expect parse(`{"program": "P", "max_connection_hours": 4}`).max_connection() == 240m
+  expect parse(`{"program": "P", "max_connection_hours": 4}`, samples.world()).max_connection()
+    == 240m
 }
 
 test "a rule that's missing, misspelled, repeated or out of range is refused" {
@@ -10,5 +13,16 @@ test "a rule that's missing, misspelled, repeated or out of range is refused" {
     `, "max_connection_hours": 24, "max_segment": 4`,
     `, "max_connection_hours": 24, "max_connection_hours": 4`,
   )
-  expect parse(`{"program": "P"` + rest + "}") fails :malformed(_)
+  expect parse(`{"program": "P"` + rest + "}", samples.world()) fails :malformed(_)
+}
+
+test "a zone that no airport is in is refused" {
+  rule = each(
+    `"no_stopover_zones": ["Asia", "Eruope"]`,
+    `"forbidden_transits": [{"between": ["Eruope", "Asia"], "via": ["Africa"]}]`,
+    `"forbidden_transits": [{"between": ["Asia", "Eruope"], "via": ["Africa"]}]`,
+    `"forbidden_transits": [{"between": ["Asia", "Africa"], "via": ["Eruope"]}]`,
+  )
+  text = `{"program": "P", "max_connection_hours": 24, ` + rule + "}"
+  expect parse(text, samples.world()) fails :unknown_zone("Eruope")
 }

@@ -24,6 +24,10 @@ pub fn Stop.changes_airport(self) -> Bool { @arrival_airport != @departure_airpo
 
 pub fn Stop.changes_city(self) -> Bool { @arrival_city.name != @departure_city.name }
 
+pub fn Stop.touches(self, zone: Str) -> Bool {
+  @arrival_city.zone == zone or @departure_city.zone == zone
+}
+
 pub fn Stop.place(self) -> Text {
   if @changes_airport() { "{@arrival_airport} // {@departure_airport}" } else { @arrival_airport }
 }
