@@ -13,5 +13,8 @@
   "no_stopover_zones": ["Hawaii"],
   "forbidden_transits": [
     { "between": ["North America", "Europe"], "via": ["Asia", "Middle East", "South America"] }
-  ]
+  ],
+  "carriers": ["AA", "AF", "AZ", "BA", "CX", "IB", "JL", "QF", "QR"],
+  "blackouts": [{ "from": "2027-12-20", "to": "2028-01-03" }],
+  "max_trip_days": 365
 }

@@ -1,6 +1,9 @@
 // Checks a trip against a program's rules.
+import time
 import ./journey { Direction, Journey }
-import ./rules { Limit, Rules, Transit }
+import ./legs { Leg }
+import ./routing { format_date }
+import ./rules { Blackout, Limit, Rules, Transit }
 import ./trip { Trip }
 
 // Each has its name in the rules file. Breaches are listed in this order.
@@ -16,6 +19,9 @@ pub type Rule =
   | no_home_zone_stopovers
   | no_stopover_zones
   | forbidden_transits
+  | carriers
+  | blackouts
+  | max_trip_days
 
 // A broken rule, with a reason for each place where the trip breaks it.
 pub data Breach { rule: Rule, reasons: List<Text> }
@@ -79,6 +85,35 @@ fn forbidden_passages(transits: [Transit], direction: Direction) -> List<Text> {
     .flat_map(transit => transit.via.flat_map(zone => passes_through(zone, direction)))
 }
 
+fn sector(leg: Leg) -> Text { "{leg.flight.origin}-{leg.flight.destination}" }
+
+fn other_carriers(award: Rules, route: Trip) -> List<Text> {
+  allowed = award.carriers else return []
+  route.legs
+    .filter(leg => not allowed.has(leg.flight.carrier))
+    .map(leg => "{sector(leg)} is on {leg.flight.carrier}, which isn't allowed")
+}
+
+fn flights_during(blackout: Blackout, route: Trip) -> List<Text> {
+  period = "{format_date(blackout.from)} to {format_date(blackout.to)}"
+  route.legs
+    .filter(leg => blackout.from <= leg.flight.schedule.date <= blackout.to)
+    .map(
+      leg => "{sector(leg)} leaves on {format_date(leg.flight.schedule.date)}, in the blackout from {period}"
+    )
+}
+
+fn too_many_days(award: Rules, route: Trip) -> List<Text> {
+  first = route.legs[0].flight.schedule.date
+  last = route.legs[route.legs.size - 1].flight.schedule.date
+  over_limit(
+    time.days_between(first, last),
+    award.max_trip_days,
+    "day",
+    " from the first departure to the last",
+  )
+}
+
 // Returns no reasons if the trip keeps the rule.
 fn reasons_against(rule: Rule, award: Rules, route: Trip, found: Journey) -> List<Text> {
   match rule {
@@ -113,6 +148,9 @@ fn reasons_against(rule: Rule, award: Rules, route: Trip, found: Journey) -> Lis
     :no_stopover_zones => award.no_stopover_zones.flat_map(zone => stopovers_in(zone, route, found))
     :forbidden_transits => journey.directions(route, found.turnaround)
       .flat_map(direction => forbidden_passages(award.forbidden_transits, direction))
+    :carriers => other_carriers(award, route)
+    :blackouts => award.blackouts.flat_map(blackout => flights_during(blackout, route))
+    :max_trip_days => too_many_days(award, route)
   }
 }
 

@@ -92,3 +92,24 @@ test "a transit is judged in each direction, by the zones at its ends" {
     "the return from Asia to North America passes through Africa at JNB",
   ]
 }
+
+test "each flight on another carrier is named, and a gap has none" {
+  expect reasons("carriers", `["AA", "BA"]`, "JFK LHR//CDG JFK") == []
+  expect reasons("carriers", `["AA"]`, "JFK LHR//CDG JFK")
+    == ["JFK-LHR is on BA, which isn't allowed", "CDG-JFK is on BA, which isn't allowed"]
+}
+
+// This trip leaves on 1 April, and comes back on the 6th.
+test "a blackout covers departures on its first and last dates" {
+  expect reasons("blackouts", `[{"from": "2027-04-02", "to": "2027-04-05"}]`, "JFK LHR JFK") == []
+  expect reasons("blackouts", `[{"from": "2027-04-01", "to": "2027-04-06"}]`, "JFK LHR JFK") == [
+    "JFK-LHR leaves on 01APR27, in the blackout from 01APR27 to 06APR27",
+    "LHR-JFK leaves on 06APR27, in the blackout from 01APR27 to 06APR27",
+  ]
+}
+
+test "a trip's days run from its first departure to its last" {
+  expect reasons("max_trip_days", "5", "JFK LHR JFK") == []
+  expect reasons("max_trip_days", "4", "JFK LHR JFK")
+    == ["5 days from the first departure to the last, and the limit is 4"]
+}

@@ -1,12 +1,17 @@
 // The rules file, in which a mileage program states its award rules.
 import json { Json }
+import time
 import ./airports
 import ./journey
+import ./routing
 
 pub type Limit = Int where it >= 0, "can't be negative"
 
 // Travel between two zones, either way, that may not pass through any of the others.
 pub data Transit { between: (Text, Text), via: List<Text> }
+
+// Both dates are included.
+pub data Blackout { from: time.Date, to: time.Date } where from <= to, "ends before it begins"
 
 // A rule that's left out of the file forbids nothing. README.md says what each one means.
 pub data Rules {
@@ -23,6 +28,9 @@ pub data Rules {
   no_home_zone_stopovers: Bool = false,
   no_stopover_zones: List<Text> = [],
   forbidden_transits: List<Transit> = [],
+  carriers: List<routing.CarrierCode>? = none,
+  blackouts: List<Blackout> = [],
+  max_trip_days: Limit? = none,
 }
 
 Rules is Json
