@@ -7,6 +7,8 @@ import ./routing { Flight }
 // When something may happen. That's one moment if its time is given, and a whole day if it isn't.
 pub data Window { earliest: Moment, latest: Moment } where earliest <= latest
 
+pub spec fn Window.includes(self, moment: Moment) -> Bool { @earliest <= moment <= @latest }
+
 pub data Leg { flight: Flight, origin: City, destination: City, departure: Window, arrival: Window }
 
 pub type LegError =
@@ -83,6 +85,10 @@ fn check_order(legs: [Leg]) {
 
 // Returns a leg for each flight, if they can be flown in that order.
 pub fn of(flights: [Flight], world: Airports) -> List<Leg> {
+  claim if succeeds {
+    result.size == flights.size and every at, leg in result { leg.flight == flights[at] }
+  }
+
   var legs = List<Leg>()
   for flight in flights { legs.push(locate(flight, world)) }
 

@@ -158,6 +158,8 @@ fn parse_time(text: Str) -> time.TimeOfDay? {
 
 // Returns a routing's flights, of which there's at least one.
 pub fn parse(text: Str) -> List<Flight> {
+  claim if succeeds { not result.is_empty() }
+
   spaced = text.upper_ascii().replace("//", " // ")
   var words = Words { all: spaced.words().map(word => copy word) }
   if words.skip("//") { fail SyntaxError.gap_at_end }

@@ -32,7 +32,11 @@ pub fn Stop.place(self) -> Text {
   if @changes_airport() { "{@arrival_airport} // {@departure_airport}" } else { @arrival_airport }
 }
 
-pub fn Stop.contradicts_mark(self) -> Bool { @is_marked != (@kind == :connection) }
+pub fn Stop.contradicts_mark(self) -> Bool {
+  claim result == ((@is_marked and @kind == :stay) or (not @is_marked and @kind == :connection))
+
+  @is_marked != (@kind == :connection)
+}
 
 // stops[i] is between legs[i] and legs[i + 1].
 pub type Trip { pub readonly legs: List<Leg>, pub readonly stops: List<Stop> }
@@ -58,7 +62,40 @@ fn kind_of(length: Length, max_connection: Duration) -> StopKind? {
   none
 }
 
+spec fn may_connect(before: Leg, after: Leg, max_connection: Duration) -> Bool {
+  after.departure.earliest - before.arrival.latest <= max_connection
+}
+
+spec fn may_stay(before: Leg, after: Leg, max_connection: Duration) -> Bool {
+  after.departure.latest - before.arrival.earliest > max_connection
+}
+
+spec fn is_unclear(before: Leg, after: Leg, max_connection: Duration) -> Bool {
+  may_connect(before, after, max_connection) and may_stay(before, after, max_connection)
+}
+
+// The stop's kind comes from the times alone, and the mark is only carried along.
+spec fn is_stop_between(stop: Stop, before: Leg, after: Leg, max_connection: Duration) -> Bool {
+  (stop.kind == :connection) == may_connect(before, after, max_connection)
+    and (stop.kind == :stay) == may_stay(before, after, max_connection)
+    and stop.is_marked == after.flight.follows_x
+    and identical(stop.arrival_city, before.destination)
+    and identical(stop.departure_city, after.origin)
+}
+
 fn stop_between(before: Leg, after: Leg, max_connection: Duration) -> Stop {
+  claim fails == is_unclear(before, after, max_connection)
+  claim if succeeds { is_stop_between(result, before, after, max_connection) }
+
+  // Whenever the flights really land and leave, the traveler isn't charged a stay for a short stop.
+  claim if succeeds {
+    every landing: Moment, takeoff: Moment {
+      if before.arrival.includes(landing) and after.departure.includes(takeoff) {
+        (result.kind == :connection) == (takeoff - landing <= max_connection)
+      }
+    }
+  }
+
   length = Length {
     shortest: after.departure.earliest - before.arrival.latest,
     longest: after.departure.latest - before.arrival.earliest,
@@ -82,6 +119,15 @@ fn stop_between(before: Leg, after: Leg, max_connection: Duration) -> Stop {
 
 pub fn Trip.new(take flown: List<Leg>, max_connection: Duration) -> Trip {
   require not flown.is_empty()
+  claim fails == any at in 1..(old flown).size {
+    is_unclear((old flown)[at - 1], (old flown)[at], max_connection)
+  }
+
+  claim if succeeds {
+    identical(result.legs, old flown) and every at, stop in result.stops {
+      is_stop_between(stop, result.legs[at], result.legs[at + 1], max_connection)
+    }
+  }
 
   var stops = List<Stop>()
   for at in 1..flown.size {
@@ -97,6 +143,13 @@ pub fn Trip.end(self) -> read City { @legs[@legs.size - 1].destination }
 
 // Returns the flights with an x at each real connection, and nowhere else.
 pub fn Trip.standard_flights(self) -> List<routing.Flight> {
+  claim result.size == @legs.size
+  claim every at, flight in result {
+    flight == routing.Flight { ..@legs[at].flight, follows_x: flight.follows_x }
+  }
+
+  claim every at, stop in @stops { result[at + 1].follows_x == (stop.kind == :connection) }
+
   List.filled_by(@legs.size, at => routing.Flight {
     ..@legs[at].flight,
     follows_x: at > 0 and @stops[at - 1].kind == :connection,
