@@ -54,6 +54,17 @@ fn rank(route: Trip, stop: Stop) -> (Bool, Int, Duration) {
 
 // Of stops that rank the same, this returns the first.
 fn find_turnaround(route: Trip) -> Size? {
+  claim (result is none) == every stop in route.stops { not can_turn_at(route, stop) }
+  claim if result is some(at) {
+    at < route.stops.size and can_turn_at(route, route.stops[at])
+  }
+
+  claim if result is some(at) {
+    every stop in route.stops {
+      if can_turn_at(route, stop) { rank(route, stop) <= rank(route, route.stops[at]) }
+    }
+  }
+
   var best: Size? = none
   for at, stop in route.stops {
     if not can_turn_at(route, stop) { continue }
@@ -74,7 +85,18 @@ fn find_jaws(route: Trip, turnaround: Stop) -> List<Jaw> {
   jaws
 }
 
+// Every stay but the turnaround is listed once, and no connection is.
+spec fn are_stopovers(listed: [Size], route: Trip, turnaround: Size?) -> Bool {
+  (every at in listed { at < route.stops.size })
+    and (every i in 1..listed.size { listed[i - 1] < listed[i] })
+    and every at, stop in route.stops {
+      listed.has(at) == (stop.kind == :stay and turnaround != at)
+    }
+}
+
 fn find_stopovers(route: Trip, turnaround: Size?) -> List<Size> {
+  claim are_stopovers(result, route, turnaround)
+
   var stopovers = List<Size>()
   for at, stop in route.stops {
     if stop.kind == :stay and turnaround != at { stopovers.push(at) }
@@ -84,6 +106,20 @@ fn find_stopovers(route: Trip, turnaround: Size?) -> List<Size> {
 }
 
 pub fn classify(route: Trip) -> Journey {
+  spec comes_home = route.legs[0].origin.name == route.legs[route.legs.size - 1].destination.name
+  claim (result.kind == :one_way) == (result.turnaround is none)
+  claim if comes_home and route.legs.size > 1 { result.kind != :one_way }
+  claim if result.turnaround is some(at) {
+    at < route.stops.size
+      and (result.kind == :round_trip)
+        == (comes_home and route.stops[at].arrival_city.name == route.stops[at].departure_city.name)
+  }
+
+  // A trip that ends elsewhere never turns at a mere connection.
+  claim if result.turnaround is some(at) and not comes_home { route.stops[at].kind == :stay }
+
+  claim are_stopovers(result.stopovers, route, result.turnaround)
+
   turnaround = find_turnaround(route)
   stopovers = find_stopovers(route, turnaround)
   at = turnaround else return Journey { kind: :one_way, turnaround, stopovers, jaws: [] }
@@ -102,6 +138,9 @@ pub data Direction { name: Text, from: City, to: City, stops: List<Stop> }
 pub fn Direction.segments(self) -> Int { @stops.size + 1 }
 
 pub fn directions(route: Trip, turnaround: Size?) -> List<Direction> {
+  // Between them, the directions have as many segments as there are flights.
+  claim result.sum(direction => direction.segments()) == route.legs.size
+
   at = turnaround else return [
     Direction { name: "trip", from: route.origin(), to: route.end(), stops: route.stops },
   ]
