@@ -3,6 +3,7 @@ import time
 import ./journey { Direction, Journey }
 import ./legs { Leg }
 import ./routing { format_date }
+import ./rule_meanings { is_broken, is_forbidden, is_in, stops_over_in }
 import ./rules { Blackout, Limit, Rules, Transit }
 import ./trip { Trip }
 
@@ -43,6 +44,8 @@ fn wrong_kind(award: Rules, found: Journey) -> List<Text> {
 }
 
 fn long_directions(award: Rules, route: Trip, found: Journey) -> List<Text> {
+  claim result.is_empty() == not is_broken(:max_segments_each_way, award, route, found)
+
   journey.directions(route, found.turnaround).flat_map(
     direction => over_limit(
       direction.segments(),
@@ -60,6 +63,8 @@ fn jaws_across_zones(found: Journey) -> List<Text> {
 }
 
 fn stopovers_in(zone: Str, route: Trip, found: Journey) -> List<Text> {
+  claim result.is_empty() == not stops_over_in(zone, route, found)
+
   found.stopovers
     .filter(at => route.stops[at].touches(zone))
     .map(at => "the stopover at {route.stops[at].place()} is in {zone}")
@@ -73,6 +78,8 @@ fn applies(transit: Transit, direction: Direction) -> Bool {
 }
 
 fn passes_through(zone: Str, direction: Direction) -> List<Text> {
+  claim result.is_empty() == not any stop in direction.stops { is_in(stop, zone) }
+
   travel = "the {direction.name} from {direction.from.zone} to {direction.to.zone}"
   direction.stops
     .filter(stop => stop.touches(zone))
@@ -80,9 +87,19 @@ fn passes_through(zone: Str, direction: Direction) -> List<Text> {
 }
 
 fn forbidden_passages(transits: [Transit], direction: Direction) -> List<Text> {
+  claim result.is_empty()
+    == not is_forbidden(transits, direction.from.zone, direction.to.zone, direction.stops)
+
   transits
     .filter(transit => applies(transit, direction))
     .flat_map(transit => transit.via.flat_map(zone => passes_through(zone, direction)))
+}
+
+fn wrong_transits(award: Rules, route: Trip, found: Journey) -> List<Text> {
+  claim result.is_empty() == not is_broken(:forbidden_transits, award, route, found)
+
+  journey.directions(route, found.turnaround)
+    .flat_map(direction => forbidden_passages(award.forbidden_transits, direction))
 }
 
 fn sector(leg: Leg) -> Text { "{leg.flight.origin}-{leg.flight.destination}" }
@@ -95,6 +112,9 @@ fn other_carriers(award: Rules, route: Trip) -> List<Text> {
 }
 
 fn flights_during(blackout: Blackout, route: Trip) -> List<Text> {
+  claim result.is_empty()
+    == not any leg in route.legs { blackout.from <= leg.flight.schedule.date <= blackout.to }
+
   period = "{format_date(blackout.from)} to {format_date(blackout.to)}"
   route.legs
     .filter(leg => blackout.from <= leg.flight.schedule.date <= blackout.to)
@@ -116,6 +136,8 @@ fn too_many_days(award: Rules, route: Trip) -> List<Text> {
 
 // Returns no reasons if the trip keeps the rule.
 fn reasons_against(rule: Rule, award: Rules, route: Trip, found: Journey) -> List<Text> {
+  claim result.is_empty() == not is_broken(rule, award, route, found)
+
   match rule {
     :journeys => wrong_kind(award, found)
     :max_segments => over_limit(route.legs.size, award.max_segments, "flown segment")
@@ -146,8 +168,7 @@ fn reasons_against(rule: Rule, award: Rules, route: Trip, found: Journey) -> Lis
       []
     }
     :no_stopover_zones => award.no_stopover_zones.flat_map(zone => stopovers_in(zone, route, found))
-    :forbidden_transits => journey.directions(route, found.turnaround)
-      .flat_map(direction => forbidden_passages(award.forbidden_transits, direction))
+    :forbidden_transits => wrong_transits(award, route, found)
     :carriers => other_carriers(award, route)
     :blackouts => award.blackouts.flat_map(blackout => flights_during(blackout, route))
     :max_trip_days => too_many_days(award, route)
@@ -155,6 +176,12 @@ fn reasons_against(rule: Rule, award: Rules, route: Trip, found: Journey) -> Lis
 }
 
 pub fn find(award: Rules, route: Trip, found: Journey) -> List<Breach> {
+  claim every rule: Rule {
+    result.any(breach => breach.rule == rule) == is_broken(rule, award, route, found)
+  }
+
+  claim every breach in result { not breach.reasons.is_empty() }
+
   Rule.all
     .map(rule => Breach { rule, reasons: reasons_against(rule, award, route, found) })
     .filter(breach => not breach.reasons.is_empty())
