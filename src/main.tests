@@ -110,3 +110,17 @@ test "a report that can't be written exits with 3" with scenarios {
     expect process.wait_for_exit(1m) == 3
   })
 }
+
+test "marks change nothing but the flags" with scenarios {
+  (first, second, third) = (each("x", ""), each("x", ""), each("x", ""))
+  with_tool(() => {
+    right = check("JFK BA 01APR27 xLHR BA 01APR27 FCO BA 09APR27 CDG AF 12APR27 JFK")
+    marked =
+      check("JFK BA 01APR27 {first}LHR BA 01APR27 {second}FCO BA 09APR27 {third}CDG AF 12APR27 JFK")
+    lines = marked.stdout.lines()
+    expect marked.exit_code == 0
+    expect lines.filter(line => not line.starts_with("Flagged:")) == right.stdout.lines()
+    expect lines.count(line => line.starts_with("Flagged:"))
+      == [first == "", second == "x", third == "x"].count(is_wrong => is_wrong)
+  })
+}

@@ -24,6 +24,9 @@ check() { "$PROGRAM" --airports "$examples/airports.csv" --rules "$examples/rule
 expect_exit 0 check jfk ba 1mar27 lhr
 expect_text out 'JFK BA 01MAR27 LHR'
 
+echo 'JFK EK 01MAR27+1 DXB' | expect_exit 1 check
+expect_text out "carriers: JFK-DXB is on EK, which isn't allowed"
+
 expect_exit 2 check jfk lhr
 expect_text err 'expected a carrier'
 
