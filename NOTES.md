@@ -22,3 +22,19 @@
 5. A trip that comes home is never called one way, and one that doesn't is never a round trip.
 6. I'm told every rule that my trip breaks, and none that it keeps.
 7. The standard routing is the same trip that I typed.
+
+## Other rules
+- A two-digit year is in the 2000s. A date with no year is refused.
+- An x on the first or last airport, a gap that isn't between two flights, and a flight from an
+  airport to itself are refused. A gap from an airport to itself is dropped.
+- An x on either side of a gap marks the whole stop. The standard routing puts it on the first.
+- A change of airport within a city is listed as overland, but no rule counts it.
+- A stop with a gap is in the zones of both its cities.
+- A routing is refused if it has an unknown airport, a flight that lands before it leaves or leaves
+  before the last one lands, or a time that the clocks skip.
+- A time that the clocks repeat may mean either moment, and the routing is refused if that decides
+  a stop's kind. On that 25-hour day, a stop within one date needs times under a 24-hour limit.
+- Time zone rules are built into the program, so it needs rebuilding when a country changes its own.
+- The airports file is refused if it lists an airport or a city twice, or spells a zone two ways.
+  Two cities with one name need telling apart, as in "Portland OR".
+- The rules file is refused if it has an unknown key, or a zone that no airport is in.
