@@ -79,19 +79,25 @@ spec fn is_stop_between(stop: Stop, before: Leg, after: Leg, max_connection: Dur
   (stop.kind == :connection) == may_connect(before, after, max_connection)
     and (stop.kind == :stay) == may_stay(before, after, max_connection)
     and stop.is_marked == after.flight.follows_x
+    and stop.arrival_airport == before.flight.destination
+    and stop.departure_airport == after.flight.origin
     and identical(stop.arrival_city, before.destination)
     and identical(stop.departure_city, after.origin)
+    and stop.length.shortest == after.departure.earliest - before.arrival.latest
+    and stop.length.longest == after.departure.latest - before.arrival.earliest
 }
 
 fn stop_between(before: Leg, after: Leg, max_connection: Duration) -> Stop {
   claim fails == is_unclear(before, after, max_connection)
   claim if succeeds { is_stop_between(result, before, after, max_connection) }
 
-  // Whenever the flights really land and leave, the traveler isn't charged a stay for a short stop.
+  // Whenever the flights really land and leave, the traveler isn't charged a stay for a short stop,
+  // and the "at least" or "at most" that's printed is true.
   claim if succeeds {
     every landing: Moment, takeoff: Moment {
       if before.arrival.includes(landing) and after.departure.includes(takeoff) {
         (result.kind == :connection) == (takeoff - landing <= max_connection)
+          and result.length.shortest <= takeoff - landing <= result.length.longest
       }
     }
   }

@@ -59,3 +59,9 @@ test "the standard routing has the marks mended" {
   mended = trip_of("JFK BA 01MAR27 LHR // LGW BA 01MAR27 xFCO AZ 09MAR27 ATH").standard_flights()
   expect routing.format(mended) == "JFK BA 01MAR27 xLHR // LGW BA 01MAR27 FCO AZ 09MAR27 ATH"
 }
+
+test "a stop runs from where one flight lands to where the next leaves" {
+  stop = only_stop("JFK BA 01MAR27 2100-0900+1 LGW // ORY AF 05MAR27 FCO")
+  expect (stop.arrival_airport, stop.departure_airport) == ("LGW", "ORY")
+  expect stop.length == Length { shortest: 62h, longest: 85h + 59m }
+}
