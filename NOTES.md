@@ -31,7 +31,8 @@
 - A change of airport within a city is listed as overland, but no rule counts it.
 - A stop with a gap is in the zones of both its cities.
 - A routing is refused if it has an unknown airport, a flight that lands before it leaves or leaves
-  before the last one lands, or a time that the clocks skip.
+  before the last one lands, or a time that the clocks skip. A flight takes at least a minute, even
+  if it has no times.
 - A time that the clocks repeat may mean either moment, and the routing is refused if that decides
   a stop's kind. On that 25-hour day, a stop within one date needs times under a 24-hour limit.
 - Time zone rules are built into the program, so it needs rebuilding when a country changes its own.

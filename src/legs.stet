@@ -4,10 +4,21 @@ import zone
 import ./airports { Airports, City }
 import ./routing { Flight }
 
-// When something may happen. That's one moment if its time is given, and a whole day if it isn't.
-pub data Window { earliest: Moment, latest: Moment } where earliest <= latest
+// When something may happen. With only a date, that's any time in a whole day. With a time, it's
+// one moment, or either of two if the clocks repeat that time.
+pub data Window { earliest: Moment, latest: Moment, is_whole_day: Bool } where earliest <= latest
 
-pub spec fn Window.includes(self, moment: Moment) -> Bool { @earliest <= moment <= @latest }
+pub spec fn Window.includes(self, moment: Moment) -> Bool {
+  moment == @earliest or moment == @latest or (@is_whole_day and @earliest < moment < @latest)
+}
+
+// Returns the window's first moment that isn't before `start`.
+fn Window.first_from(self, start: Moment) -> Moment {
+  require start <= @latest
+
+  if start <= @earliest { return @earliest }
+  if @is_whole_day { start } else { @latest }
+}
 
 pub data Leg { flight: Flight, origin: City, destination: City, departure: Window, arrival: Window }
 
@@ -46,7 +57,7 @@ fn window(clocks: zone.Zone, date: time.Date, clock: time.TimeOfDay?) -> Window?
     }
   }
 
-  if earliest <= latest { Window { earliest, latest } } else { none }
+  if earliest <= latest { Window { earliest, latest, is_whole_day: clock is none } } else { none }
 }
 
 fn locate(flight: Flight, world: Airports) -> Leg {
@@ -64,23 +75,53 @@ fn locate(flight: Flight, world: Airports) -> Leg {
   Leg { flight, origin, destination, departure, arrival }
 }
 
+// When a flight really leaves and lands.
+data Passage { takeoff: Moment, landing: Moment }
+
+// Each flight keeps to its dates and times, takes at least a minute, and waits for the last one.
+spec fn is_timetable(passages: [Passage], legs: [Leg]) -> Bool {
+  passages.size == legs.size and every at, passage in passages {
+    legs[at].departure.includes(passage.takeoff)
+      and legs[at].arrival.includes(passage.landing)
+      and passage.landing - passage.takeoff >= 1m
+      and (at == 0 or passages[at - 1].landing <= passage.takeoff)
+  }
+}
+
+spec fn can_be_flown(legs: [Leg]) -> Bool {
+  any passages: List<Passage> { is_timetable(passages, legs) }
+}
+
 // Comparing neighbors isn't enough, since a flight with no times may fit either of two that don't
 // fit each other. So this follows the earliest moment at which the traveler can be ready.
 fn check_order(legs: [Leg]) {
+  claim succeeds == can_be_flown(legs)
+
+  spec var soonest = List<Passage>()
+  prove is_timetable(soonest, legs[..0])
   var ready = (legs.first() else return).departure.earliest
-  for leg in legs {
+  for at, leg in legs {
+    invariant is_timetable(soonest, legs[..at])
+    invariant ready == if at == 0 { legs[0].departure.earliest } else { soonest[at - 1].landing }
+    invariant every other: List<Passage> {
+      if is_timetable(other, legs) and at > 0 { ready <= other[at - 1].landing }
+    }
+
     flight = leg.flight
     if leg.departure.latest < ready {
       fail LegError.leaves_before_arriving(flight.origin, flight.destination)
     }
 
-    takeoff = max(ready, leg.departure.earliest)
-    if leg.arrival.latest <= takeoff {
+    takeoff = leg.departure.first_from(ready)
+    if leg.arrival.latest - takeoff < 1m {
       fail LegError.lands_before_leaving(flight.origin, flight.destination)
     }
 
-    ready = max(takeoff, leg.arrival.earliest)
+    ready = leg.arrival.first_from(takeoff + 1m)
+    spec soonest = soonest + [Passage { takeoff, landing: ready }]
   }
+
+  prove is_timetable(soonest, legs)
 }
 
 // Returns a leg for each flight, if they can be flown in that order.

@@ -37,6 +37,19 @@ test "flights have to be in order" {
   ) fails :leaves_before_arriving("DCA", "MIA")
 }
 
+test "a flight with no times still takes a minute" {
+  start = "JFK AA 01MAR27 0800-0900 BOS AA 01MAR27 DCA"
+  expect legs_of("{start} AA 01MAR27 0900-1200 MIA") fails :leaves_before_arriving("DCA", "MIA")
+  expect legs_of("{start} AA 01MAR27 0901-1200 MIA").size == 3
+}
+
+// The first flight can only leave at the first 0130, and land at the second 0120.
+test "a repeated time isn't any of the moments between its two" {
+  start = "BOS AA 07NOV27 0130-0120 JFK"
+  expect legs_of("{start} AA 07NOV27 0119-0500 MIA") fails :leaves_before_arriving("JFK", "MIA")
+  expect legs_of("{start} AA 07NOV27 0120-0500 MIA").size == 2
+}
+
 test "an airport or a date that isn't known is refused" {
   text = each("ZZZ BA 01MAR27 LHR", "LHR BA 01MAR27 ZZZ")
   expect legs_of(text) fails :unknown_airport("ZZZ")
