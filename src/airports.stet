@@ -92,7 +92,11 @@ pub fn Airports.city_of(self, airport: Str) -> read City? { @cities.get(airport)
 
 pub fn Airports.has_zone(self, name: Str) -> Bool { @cities.any((_, city) => city.zone == name) }
 
+pub spec fn Airports.clocks_named(self, name: Str) -> zone.Zone? { @clocks.get(name) }
+
 pub fn Airports.clocks_in(self, city: City) -> read zone.Zone {
+  claim @clocks_named(city.time_zone) is some(clocks) and identical(result, clocks)
+
   @clocks.get(city.time_zone) else panic("a city's time zone is loaded with it")
 }
 

@@ -46,6 +46,44 @@ fn days_later(date: time.Date, days: Int) -> time.Date {
   date.plus_days(days) else fail LegError.past_the_calendar
 }
 
+// The window is when the city's own clocks show that date, and that time if there is one.
+spec fn Window.is_local(
+  self,
+  city: City,
+  date: time.Date,
+  clock: time.TimeOfDay?,
+  world: Airports,
+) -> Bool {
+  clocks = world.clocks_named(city.time_zone) else return false
+  given = clock
+    else return @is_whole_day
+      and @earliest == clocks.start_of_day(date)
+      and date.plus_days(1) is some(next)
+      and @latest == clocks.start_of_day(next) - 1m
+
+  not @is_whole_day and match clocks.to_moment(zone.LocalTime { date, time: given }) {
+    :unique(moment) => @earliest == moment and @latest == moment
+    :ambiguous(first, second) => @earliest == first and @latest == second
+    :skipped(_, _) => false
+  }
+}
+
+pub spec fn is_leg_for(leg: Leg, flight: Flight, world: Airports) -> Bool {
+  origin = world.city_of(flight.origin) else return false
+  destination = world.city_of(flight.destination) else return false
+  schedule = flight.schedule
+  arrival_date = schedule.date.plus_days(schedule.day_shift) else return false
+  leg.flight == flight
+    and identical(leg.origin, origin)
+    and identical(leg.destination, destination)
+    and leg.departure.is_local(origin, schedule.date, schedule.times?.departure, world)
+    and leg.arrival.is_local(destination, arrival_date, schedule.times?.arrival, world)
+}
+
+pub spec fn are_legs_for(legs: [Leg], flights: [Flight], world: Airports) -> Bool {
+  legs.size == flights.size and every at, leg in legs { is_leg_for(leg, flights[at], world) }
+}
+
 // Returns none if the clocks skip the time, or the whole date.
 fn window(clocks: zone.Zone, date: time.Date, clock: time.TimeOfDay?) -> Window? {
   (earliest, latest) = match clock {
@@ -61,6 +99,11 @@ fn window(clocks: zone.Zone, date: time.Date, clock: time.TimeOfDay?) -> Window?
 }
 
 fn locate(flight: Flight, world: Airports) -> Leg {
+  claim if succeeds { is_leg_for(result, flight, world) }
+  claim every leg: Leg {
+    if is_leg_for(leg, flight, world) { succeeds and identical(result, leg) }
+  }
+
   origin = world.city_of(flight.origin) else fail LegError.unknown_airport(flight.origin)
   destination =
     world.city_of(flight.destination) else fail LegError.unknown_airport(flight.destination)
@@ -96,6 +139,9 @@ spec fn can_be_flown(legs: [Leg]) -> Bool {
 // fit each other. So this follows the earliest moment at which the traveler can be ready.
 fn check_order(legs: [Leg]) {
   claim succeeds == can_be_flown(legs)
+  claim succeeds
+    or fails LegError.leaves_before_arriving(_, _)
+    or fails LegError.lands_before_leaving(_, _)
 
   spec var soonest = List<Passage>()
   prove is_timetable(soonest, legs[..0])
@@ -130,8 +176,25 @@ pub fn of(flights: [Flight], world: Airports) -> List<Leg> {
     result.size == flights.size and every at, leg in result { leg.flight == flights[at] }
   }
 
+  claim if succeeds {
+    are_legs_for(result, flights, world) and can_be_flown(result)
+  }
+
+  // If its airports, dates and times all exist, a routing is refused just when it can't be flown.
+  claim every located: List<Leg> {
+    if are_legs_for(located, flights, world) {
+      (fails LegError.leaves_before_arriving(_, _) or fails LegError.lands_before_leaving(_, _))
+          == not can_be_flown(located)
+        and succeeds == can_be_flown(located)
+    }
+  }
+
   var legs = List<Leg>()
   for flight in flights { legs.push(locate(flight, world)) }
+
+  prove every located: List<Leg> {
+    if are_legs_for(located, flights, world) { identical(located, legs) }
+  }
 
   check_order(legs)
   legs

@@ -61,3 +61,19 @@ test "any schedule is placed or refused" (schedule: routing.Schedule) {
   legs = of([flight], samples.world()) catch LegError(_) { return }
   expect legs[0].departure.earliest < legs[0].arrival.latest
 }
+
+test "each end of a leg is in its own airport's city" {
+  legs = legs_of("EWR BA 01MAR27 LGW // ORY AF 05MAR27 CIA")
+  expect legs.map(leg => "{leg.origin.name}-{leg.destination.name}")
+    == ["New York-London", "Paris-Rome"]
+}
+
+test "a skipped arrival time, or a whole skipped date, is refused" {
+  expect legs_of("JFK BA 27MAR27 1300-0130+1 LHR") fails :no_such_time("LHR", _)
+
+  // Samoa crossed the date line, and had no 30 December 2011.
+  world = airports.parse(
+    samples.airports_file.utf8_lossy() + "Apia,APW,South Pacific,Pacific/Apia,-13.83,-171.77"
+  )
+  expect of(routing.parse("APW NZ 30DEC11 AKL"), world) fails :no_such_time("APW", _)
+}
