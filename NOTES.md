@@ -29,6 +29,7 @@
   airport to itself are refused. A gap from an airport to itself is dropped.
 - An x on either side of a gap marks the whole stop. The standard routing puts it on the first.
 - A change of airport within a city is listed as overland, but no rule counts it.
+- In a tie for the turnaround, a stop with no exact length counts as the shortest that it could be.
 - A stop with a gap is in the zones of both its cities.
 - A routing is refused if it has an unknown airport, a flight that lands before it leaves or leaves
   before the last one lands, or a time that the clocks skip. A flight takes at least a minute, even

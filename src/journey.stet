@@ -2,6 +2,7 @@
 // airports, so a city's airports are all the same place.
 import json { Json }
 import ./airports { City, miles_between }
+import ./journey_meanings { comes_home, is_turnaround, may_turn, miles_by_way_of, stays_away }
 import ./trip { Stop, Trip }
 
 pub table Kind | description: Str {
@@ -31,6 +32,8 @@ fn miles_back(route: Trip, stop: Stop) -> airports.Miles {
 // A trip that comes home has to turn somewhere, even if it never stays. Any other trip turns back
 // only at a stay that's farther from both of its ends than they are from each other.
 fn can_turn_at(route: Trip, stop: Stop) -> Bool {
+  claim result == may_turn(route, stop)
+
   if ends_at_home(route) { return true }
   ends_apart = miles_between(route.origin(), route.end())
   stop.kind == :stay
@@ -45,6 +48,8 @@ fn is_stay_away(route: Trip, stop: Stop) -> Bool {
 
 // A stay away from home beats any other stop, then a farther stop wins, and then a longer one.
 fn rank(route: Trip, stop: Stop) -> (Bool, Int, Duration) {
+  claim result.0 == stays_away(route, stop) and result.1 == miles_by_way_of(route, stop)
+
   (
     is_stay_away(route, stop),
     miles_out(route, stop) + miles_back(route, stop),
@@ -52,21 +57,27 @@ fn rank(route: Trip, stop: Stop) -> (Bool, Int, Duration) {
   )
 }
 
+// The order that `find_turnaround` keeps as it goes.
+spec fn wins(route: Trip, at: Int, other_at: Int) -> Bool {
+  stop = route.stops.get(at) else return false
+  other = route.stops.get(other_at) else return false
+  (stays_away(route, stop), miles_by_way_of(route, stop), stop.length.shortest, -at)
+    > (stays_away(route, other), miles_by_way_of(route, other), other.length.shortest, -other_at)
+}
+
 // Of stops that rank the same, this returns the first.
 fn find_turnaround(route: Trip) -> Size? {
-  claim (result is none) == every stop in route.stops { not can_turn_at(route, stop) }
-  claim if result is some(at) {
-    at < route.stops.size and can_turn_at(route, route.stops[at])
-  }
-
-  claim if result is some(at) {
-    every stop in route.stops {
-      if can_turn_at(route, stop) { rank(route, stop) <= rank(route, route.stops[at]) }
-    }
-  }
+  claim is_turnaround(result, route)
 
   var best: Size? = none
   for at, stop in route.stops {
+    invariant if best is some(leader) { leader < at and may_turn(route, route.stops[leader]) }
+    invariant every seen in 0..at {
+      if may_turn(route, route.stops[seen]) {
+        best is some(leader) and (seen == leader or wins(route, leader, seen))
+      }
+    }
+
     if not can_turn_at(route, stop) { continue }
     if best is some(leader) and rank(route, stop) <= rank(route, route.stops[leader]) { continue }
     best = at
@@ -106,17 +117,25 @@ fn find_stopovers(route: Trip, turnaround: Size?) -> List<Size> {
 }
 
 pub fn classify(route: Trip) -> Journey {
-  spec comes_home = route.legs[0].origin.name == route.legs[route.legs.size - 1].destination.name
+  claim is_turnaround(result.turnaround, route)
   claim (result.kind == :one_way) == (result.turnaround is none)
-  claim if comes_home and route.legs.size > 1 { result.kind != :one_way }
+  claim if comes_home(route) and route.legs.size > 1 { result.kind != :one_way }
   claim if result.turnaround is some(at) {
     at < route.stops.size
       and (result.kind == :round_trip)
-        == (comes_home and route.stops[at].arrival_city.name == route.stops[at].departure_city.name)
+        == (comes_home(route)
+          and route.stops[at].arrival_city.name == route.stops[at].departure_city.name)
   }
 
   // A trip that ends elsewhere never turns at a mere connection.
-  claim if result.turnaround is some(at) and not comes_home { route.stops[at].kind == :stay }
+  claim if result.turnaround is some(at) and not comes_home(route) { route.stops[at].kind == :stay }
+
+  // Nobody who stays away from home is turned at a connection, and so charged an extra stopover.
+  claim if result.turnaround is some(at) and route.stops[at].kind != :stay {
+    every stop in route.stops {
+      if stop.kind == :stay { stop.arrival_city.name == route.legs[0].origin.name }
+    }
+  }
 
   claim are_stopovers(result.stopovers, route, result.turnaround)
 

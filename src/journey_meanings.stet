@@ -1,0 +1,56 @@
+// What a trip's turnaround is, for the claims in journey.stet. This is written from README.md, and
+// calls none of the code that it judges. It does share the measuring of miles.
+import ./airports { City, miles_between }
+import ./trip { Stop, Trip }
+
+spec fn home(route: Trip) -> City { route.legs[0].origin }
+
+spec fn last_city(route: Trip) -> City { route.legs[route.legs.size - 1].destination }
+
+pub spec fn comes_home(route: Trip) -> Bool { home(route).name == last_city(route).name }
+
+// A trip that ends elsewhere can turn only at a stay that's farther from both ends than they are
+// from each other.
+pub spec fn may_turn(route: Trip, stop: Stop) -> Bool {
+  opaque
+  ends_apart = miles_between(home(route), last_city(route))
+  comes_home(route)
+    or (stop.kind == :stay
+      and miles_between(home(route), stop.arrival_city) > ends_apart
+      and miles_between(stop.departure_city, last_city(route)) > ends_apart)
+}
+
+pub spec fn stays_away(route: Trip, stop: Stop) -> Bool {
+  opaque
+  stop.kind == :stay
+    and not (stop.arrival_city.name == home(route).name
+      and stop.departure_city.name == home(route).name)
+}
+
+// Any other stop is considered only if there's no stay away from home to turn at.
+spec fn is_candidate(route: Trip, stop: Stop) -> Bool {
+  may_turn(route, stop)
+    and (stays_away(route, stop)
+      or not any other in route.stops { may_turn(route, other) and stays_away(route, other) })
+}
+
+pub spec fn miles_by_way_of(route: Trip, stop: Stop) -> Int {
+  opaque
+  miles_between(home(route), stop.arrival_city)
+    + miles_between(stop.departure_city, last_city(route))
+}
+
+// The turnaround is the farthest candidate. Ties go to the longer stop, and then the earlier.
+pub spec fn is_turnaround(turnaround: Size?, route: Trip) -> Bool {
+  at = turnaround else return every stop in route.stops { not may_turn(route, stop) }
+  turn = route.stops.get(at) else return false
+  is_candidate(route, turn) and every other_at, other in route.stops {
+    if is_candidate(route, other) {
+      miles_by_way_of(route, other) <= miles_by_way_of(route, turn)
+        and if miles_by_way_of(route, other) == miles_by_way_of(route, turn) {
+          other.length.shortest < turn.length.shortest
+            or (other.length.shortest == turn.length.shortest and at <= other_at)
+        }
+    }
+  }
+}
