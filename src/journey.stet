@@ -2,7 +2,9 @@
 // airports, so a city's airports are all the same place.
 import json { Json }
 import ./airports { City, miles_between }
-import ./journey_meanings { comes_home, is_turnaround, may_turn, miles_by_way_of, stays_away }
+import ./journey_meanings {
+  are_open_ends, comes_home, is_turnaround, may_turn, miles_by_way_of, stays_away,
+}
 import ./trip { Stop, Trip }
 
 pub table Kind | description: Str {
@@ -138,6 +140,10 @@ pub fn classify(route: Trip) -> Journey {
   }
 
   claim are_stopovers(result.stopovers, route, result.turnaround)
+  claim are_open_ends(result.jaws, route, result.turnaround)
+
+  // The rules about open jaws apply to every open jaw, and to no other trip.
+  claim (result.kind == :open_jaw) == not result.jaws.is_empty()
 
   turnaround = find_turnaround(route)
   stopovers = find_stopovers(route, turnaround)

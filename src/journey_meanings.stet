@@ -1,6 +1,7 @@
-// What a trip's turnaround is, for the claims in journey.stet. This is written from README.md, and
-// calls none of the code that it judges. It does share the measuring of miles.
+// What a trip's turnaround and open ends are, for the claims in journey.stet. This is written from
+// README.md, and calls none of the code that it judges. It does share the measuring of miles.
 import ./airports { City, miles_between }
+import ./journey { Jaw }
 import ./trip { Stop, Trip }
 
 spec fn home(route: Trip) -> City { route.legs[0].origin }
@@ -53,4 +54,19 @@ pub spec fn is_turnaround(turnaround: Size?, route: Trip) -> Bool {
         }
     }
   }
+}
+
+// A trip that turns is open at its turnaround if it leaves from another city there, and open at
+// home if it ends in another. Those are listed in that order. A one-way trip has no open ends.
+pub spec fn are_open_ends(jaws: [Jaw], route: Trip, turnaround: Size?) -> Bool {
+  at = turnaround else return jaws.is_empty()
+  turn = route.stops.get(at) else return false
+  is_open_at_turn = turn.arrival_city.name != turn.departure_city.name
+  jaws.size == (if is_open_at_turn { 1 } else { 0 }) + (if comes_home(route) { 0 } else { 1 })
+    and (not is_open_at_turn or joins(jaws[0], turn.arrival_city, turn.departure_city))
+    and (comes_home(route) or joins(jaws[jaws.size - 1], last_city(route), home(route)))
+}
+
+spec fn joins(jaw: Jaw, from: City, to: City) -> Bool {
+  identical(jaw.from, from) and identical(jaw.to, to)
 }
