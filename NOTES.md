@@ -13,6 +13,8 @@
 - **Is the turnaround one of the "longer stops"?** It's shown apart, and uses up no stopover.
 - **Does any overland gap make a trip open-ended?** Only one at the turnaround does. The rules can
   limit the others.
+- **What is a lone flight between two airports of one city?** It ends where it began, so it's a
+  round trip, with no turnaround. A program may prefer to have it refused, as JFK to JFK is.
 
 ## Rules that must always hold
 1. Travel overland is never counted as a flown segment.

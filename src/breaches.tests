@@ -17,6 +17,7 @@ test "a program may offer only some kinds of journey" {
   expect reasons("journeys", `["round_trip"]`, "JFK LHR BOS")
     == ["open jaw journeys aren't allowed"]
   expect reasons("journeys", "[]", "JFK LHR") == ["one way journeys aren't allowed"]
+  expect reasons("journeys", `["one_way"]`, "JFK EWR") == ["round trip journeys aren't allowed"]
 }
 
 test "only flights are segments" {

@@ -120,8 +120,9 @@ fn find_stopovers(route: Trip, turnaround: Size?) -> List<Size> {
 
 pub fn classify(route: Trip) -> Journey {
   claim is_turnaround(result.turnaround, route)
-  claim (result.kind == :one_way) == (result.turnaround is none)
-  claim if comes_home(route) and route.legs.size > 1 { result.kind != :one_way }
+  claim (result.kind == :one_way) == (result.turnaround is none and not comes_home(route))
+  claim if comes_home(route) { result.kind != :one_way } else { result.kind != :round_trip }
+  claim if comes_home(route) and route.legs.size > 1 { result.turnaround is not none }
   claim if result.turnaround is some(at) {
     at < route.stops.size
       and (result.kind == :round_trip)
@@ -147,7 +148,12 @@ pub fn classify(route: Trip) -> Journey {
 
   turnaround = find_turnaround(route)
   stopovers = find_stopovers(route, turnaround)
-  at = turnaround else return Journey { kind: :one_way, turnaround, stopovers, jaws: [] }
+  at = turnaround else {
+    // A lone flight between two airports of one city comes home with no stop to turn at.
+    kind: Kind = if ends_at_home(route) { :round_trip } else { :one_way }
+    return Journey { kind, turnaround, stopovers, jaws: [] }
+  }
+
   jaws = find_jaws(route, route.stops[at])
   Journey {
     kind: if jaws.is_empty() { :round_trip } else { :open_jaw },
@@ -157,7 +163,8 @@ pub fn classify(route: Trip) -> Journey {
   }
 }
 
-// A one-way trip has one of these, and any other has two. `stops` are those between its ends.
+// A trip with a turnaround has two of these, and any other has one. `stops` are those between its
+// ends.
 pub data Direction { name: Text, from: City, to: City, stops: List<Stop> }
 
 pub fn Direction.segments(self) -> Int { @stops.size + 1 }

@@ -11,11 +11,12 @@ fn outline(path: Str) -> Text {
 
 test "a trip that never turns back is one way" {
   expect outline("JFK LHR") == "one way"
-  expect outline("JFK EWR") == "one way"
   expect outline("JFK LHR DEL") == "one way, LHR"
   expect outline("JFK ORD LAX") == "one way, ORD"
   expect outline("JFK LHR//CDG DEL") == "one way, LHR"
 }
+
+test "a lone flight within one city comes home" { expect outline("JFK EWR") == "round trip" }
 
 test "a little backtracking, or a far connection, isn't a turnaround" {
   expect outline("JFK FCO LHR") == "one way, FCO"

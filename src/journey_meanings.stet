@@ -57,7 +57,7 @@ pub spec fn is_turnaround(turnaround: Size?, route: Trip) -> Bool {
 }
 
 // A trip that turns is open at its turnaround if it leaves from another city there, and open at
-// home if it ends in another. Those are listed in that order. A one-way trip has no open ends.
+// home if it ends in another. Those are listed in that order. Any other trip has no open ends.
 pub spec fn are_open_ends(jaws: [Jaw], route: Trip, turnaround: Size?) -> Bool {
   at = turnaround else return jaws.is_empty()
   turn = route.stops.get(at) else return false
