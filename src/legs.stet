@@ -119,10 +119,10 @@ fn locate(flight: Flight, world: Airports) -> Leg {
 }
 
 // When a flight really leaves and lands.
-data Passage { takeoff: Moment, landing: Moment }
+pub data Passage { takeoff: Moment, landing: Moment }
 
 // Each flight keeps to its dates and times, takes at least a minute, and waits for the last one.
-spec fn is_timetable(passages: [Passage], legs: [Leg]) -> Bool {
+pub spec fn is_timetable(passages: [Passage], legs: [Leg]) -> Bool {
   passages.size == legs.size and every at, passage in passages {
     legs[at].departure.includes(passage.takeoff)
       and legs[at].arrival.includes(passage.landing)
@@ -131,7 +131,7 @@ spec fn is_timetable(passages: [Passage], legs: [Leg]) -> Bool {
   }
 }
 
-spec fn can_be_flown(legs: [Leg]) -> Bool {
+pub spec fn can_be_flown(legs: [Leg]) -> Bool {
   any passages: List<Passage> { is_timetable(passages, legs) }
 }
 

@@ -1,0 +1,126 @@
+// The proof that a city's airports are the same place. It compares two runs, so it belongs to no
+// one function.
+import ./airports { Airports }
+import ./journey { classify }
+import ./journey_meanings { is_turnaround, may_turn, miles_by_way_of, stays_away }
+import ./legs { Leg }
+import ./routing { Flight }
+import ./trip { Stop, Trip }
+
+// The two routings have the same dates and times. Their airports may differ, but not their cities.
+// Their carriers and marks are free to differ too.
+spec fn fly_between_same_cities(one: [Flight], other: [Flight], world: Airports) -> Bool {
+  one.size == other.size and every at, flight in one {
+    flight.schedule == other[at].schedule
+      and identical(world.city_of(flight.origin), world.city_of(other[at].origin))
+      and identical(world.city_of(flight.destination), world.city_of(other[at].destination))
+  }
+}
+
+// Both routings have the same kind, turnaround, stopovers and open ends.
+pub proof fn another_airport_changes_nothing(
+  typed: [Flight],
+  swapped: [Flight],
+  world: Airports,
+  max_connection: Duration,
+) {
+  require not typed.is_empty() and fly_between_same_cities(typed, swapped, world)
+  claim if legs.of(typed, world) returns flown
+      and Trip(flown, max_connection) returns route
+      and classify(route) returns found
+      and legs.of(swapped, world) returns other_flown
+      and Trip(other_flown, max_connection) returns other_route
+      and classify(other_route) returns other_found {
+    identical(found, other_found)
+  }
+
+  legs_are_alike(typed, swapped, world)
+  if legs.of(typed, world) returns flown
+      and Trip(flown, max_connection) returns route
+      and legs.of(swapped, world) returns other_flown
+      and Trip(other_flown, max_connection) returns other_route {
+    prove are_legs_alike(flown, other_flown)
+    prove are_trips_alike(route, other_route)
+    journeys_are_alike(route, other_route)
+  }
+}
+
+// If one routing can be placed and timed, then the other isn't refused.
+pub proof fn another_airport_is_not_refused(
+  typed: [Flight],
+  swapped: [Flight],
+  world: Airports,
+  max_connection: Duration,
+) {
+  require not typed.is_empty() and fly_between_same_cities(typed, swapped, world)
+  claim if legs.of(typed, world) returns _ and legs.of(swapped, world) fails _ { false }
+  claim if legs.of(typed, world) returns flown
+      and Trip(flown, max_connection) returns _
+      and legs.of(swapped, world) returns other_flown
+      and Trip(other_flown, max_connection) fails _ {
+    false
+  }
+
+  legs_are_alike(typed, swapped, world)
+}
+
+spec fn are_legs_alike(one: [Leg], other: [Leg]) -> Bool {
+  one.size == other.size
+    and every at, leg in one { identical(leg, Leg { ..other[at], flight: leg.flight }) }
+}
+
+proof fn legs_are_alike(typed: [Flight], swapped: [Flight], world: Airports) {
+  require fly_between_same_cities(typed, swapped, world)
+  claim if legs.of(typed, world) returns _ and legs.of(swapped, world) fails _ { false }
+  claim if legs.of(typed, world) returns flown and legs.of(swapped, world) returns other_flown {
+    are_legs_alike(flown, other_flown)
+  }
+
+  if legs.of(typed, world) returns flown {
+    moved = range_list(0, flown.size).map(at => Leg { ..flown[at], flight: swapped[at] })
+    prove are_legs_alike(flown, moved)
+    prove legs.are_legs_for(moved, swapped, world)
+    prove every passages: List<legs.Passage> {
+      if legs.is_timetable(passages, flown) { legs.is_timetable(passages, moved) }
+    }
+
+    prove legs.can_be_flown(moved)
+  }
+}
+
+spec fn are_trips_alike(one: Trip, other: Trip) -> Bool {
+  one.stops.size == other.stops.size
+    and identical(one.legs[0].origin, other.legs[0].origin)
+    and identical(
+      one.legs[one.legs.size - 1].destination,
+      other.legs[other.legs.size - 1].destination,
+    )
+    and every at, stop in one.stops {
+      identical(stop.arrival_city, other.stops[at].arrival_city)
+        and identical(stop.departure_city, other.stops[at].departure_city)
+        and stop.length == other.stops[at].length
+        and stop.kind == other.stops[at].kind
+    }
+}
+
+proof fn journeys_are_alike(one: Trip, other: Trip) {
+  require are_trips_alike(one, other)
+  claim if classify(one) returns first and classify(other) returns second {
+    identical(first, second)
+  }
+
+  if classify(one) returns first and classify(other) returns second {
+    prove every at, stop in one.stops {
+      may_turn(one, stop) == may_turn(other, other.stops[at])
+        and stays_away(one, stop) == stays_away(other, other.stops[at])
+        and miles_by_way_of(one, stop) == miles_by_way_of(other, other.stops[at])
+    }
+
+    prove first.turnaround == second.turnaround
+    prove first.kind == second.kind
+    prove identical(first.jaws, second.jaws)
+    prove every at in first.stopovers { second.stopovers.has(at) }
+    prove every at in second.stopovers { first.stopovers.has(at) }
+    same_members_sorted(first.stopovers, second.stopovers, (a, b) => a < b)
+  }
+}
