@@ -59,7 +59,7 @@ fn run(options: Options) -> u8 {
 
   found = journey.classify(route)
   broken = breaches.find(award, route, found)
-  io.write_stdout(report.format(route, found, award.program, broken))
+  io.write_stdout(report.format(report.lines(route, found, award.program, broken)))
   if broken.is_empty() { 0 } else { 1 }
 }
 

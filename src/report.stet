@@ -1,11 +1,26 @@
 // Words what was found, for the agent to read.
 import printf
-import ./breaches { Breach }
+import ./breaches { Breach, Rule }
 import ./journey { Journey }
 import ./routing
 import ./trip { Stop, Trip }
 
 const label_width = 13
+
+pub table Label | word: Str {
+  routing       | "Routing"
+  journey       | "Journey"
+  turnaround    | "Turnaround"
+  segments      | "Segments"
+  overland      | "Overland"
+  stopovers     | "Stopovers"
+  connections   | "Connections"
+  flagged       | "Flagged"
+  broken        | "Broken"
+  verdict       | "Result"
+}
+
+pub data Line { label: Label, value: Text }
 
 // Writes a length such as 2h 15m or 6d 3h.
 fn format_duration(length: Duration) -> Text {
@@ -28,6 +43,8 @@ fn format_length(stop: Stop) -> Text {
 fn describe_stop(stop: Stop) -> Text { "{stop.place()} ({format_length(stop)})" }
 
 fn describe_mark(stop: Stop) -> Text {
+  claim result.starts_with(stop.arrival_airport)
+
   match stop.kind {
     :connection => "{stop.place()} has no x, but is a connection ({format_length(stop)})"
     :stay => "{stop.place()} is marked x, but is too long for a connection ({format_length(stop)})"
@@ -50,39 +67,110 @@ fn counted(items: [Text]) -> Text {
   if items.is_empty() { "0" } else { "{items.size}: {items.join(", ")}" }
 }
 
-// Names come from files, so they may hold characters that a terminal would obey.
-fn line(label: Str, value: Str) -> Text {
-  "{"{label}:".pad_end(label_width)}{printf.replace_control_chars(value)}\n"
-}
-
 fn verdict(program: Str, broken: [Breach]) -> Text {
   if broken.is_empty() { return "valid for {program}" }
   "not valid for {program}, {broken.size.with_noun("rule", "rules")} broken"
 }
 
-pub fn format(route: Trip, found: Journey, program: Str, broken: [Breach]) -> Text {
+fn summary(route: Trip, found: Journey) -> List<Line> {
+  claim every line in result { line.label is not :flagged | :broken | :verdict }
+
   stops = route.stops
-  var text = line("Routing", routing.format(route.standard_flights()))
-  text.add(line("Journey", describe_journey(route, found)))
-  text.add(line("Turnaround", found.turnaround.map(at => describe_stop(stops[at])) else "none"))
-  text.add(line("Segments", "{route.legs.size} flown"))
-  text.add(
-    line(
-      "Overland",
-      counted(stops.filter(stop => stop.changes_airport()).map(stop => stop.place())),
-    )
-  )
-  text.add(line("Stopovers", counted(found.stopovers.map(at => describe_stop(stops[at])))))
-  text.add(
-    line("Connections", counted(stops.filter(stop => stop.kind == :connection).map(describe_stop)))
-  )
-  for stop in stops {
-    if stop.contradicts_mark() { text.add(line("Flagged", describe_mark(stop))) }
+  turnaround = found.turnaround.map(at => describe_stop(stops[at])) else "none"
+  overland = stops.filter(stop => stop.changes_airport()).map(stop => stop.place())
+  stopovers = found.stopovers.map(at => describe_stop(stops[at]))
+  connections = stops.filter(stop => stop.kind == :connection).map(describe_stop)
+  [
+    Line { label: :routing, value: routing.format(route.standard_flights()) },
+    Line { label: :journey, value: describe_journey(route, found) },
+    Line { label: :turnaround, value: turnaround },
+    Line { label: :segments, value: "{route.legs.size} flown" },
+    Line { label: :overland, value: counted(overland) },
+    Line { label: :stopovers, value: counted(stopovers) },
+    Line { label: :connections, value: counted(connections) },
+  ]
+}
+
+// Each wrong mark has a line that begins with its airport, in order, and there are no other flags.
+pub spec fn flags_wrong_marks(lines: [Line], route: Trip) -> Bool {
+  flags = lines.filter(line => line.label == :flagged)
+  wrong = route.stops.filter(stop => stop.is_marked != (stop.kind == :connection))
+  flags.size == wrong.size
+    and every at, flag in flags { flag.value.starts_with(wrong[at].arrival_airport) }
+}
+
+pub spec fn names_as_broken(lines: [Line], rule: Rule) -> Bool {
+  any line in lines {
+    line.label == :broken and line.value.starts_with("{rule.name}: ")
+  }
+}
+
+pub spec fn ends_with_verdict(lines: [Line], is_valid: Bool) -> Bool {
+  lines.last() is some(last)
+    and last.label == :verdict
+    and last.value.starts_with(if is_valid { "valid for " } else { "not valid for " })
+}
+
+fn flags(route: Trip) -> List<Line> {
+  claim every line in result { line.label == :flagged }
+  claim flags_wrong_marks(result, route)
+
+  route.stops
+    .filter(stop => stop.contradicts_mark())
+    .map(stop => Line { label: :flagged, value: describe_mark(stop) })
+}
+
+fn describe_reason(rule: Rule, reason: Str) -> Line {
+  claim result.label == :broken
+  claim every other: Rule {
+    result.value.starts_with("{other.name}: ") == (other == rule)
   }
 
-  for breach in broken {
-    for reason in breach.reasons { text.add(line("Broken", "{breach.rule.name}: {reason}")) }
+  Line { label: :broken, value: "{rule.name}: {reason}" }
+}
+
+fn reasons(broken: [Breach]) -> List<Line> {
+  claim every line in result { line.label == :broken }
+  claim result.size == broken.sum(breach => breach.reasons.size)
+  claim every rule: Rule {
+    names_as_broken(result, rule)
+      == any breach in broken { breach.rule == rule and not breach.reasons.is_empty() }
   }
 
-  text + line("Result", verdict(program, broken))
+  broken.flat_map(breach => breach.reasons.map(reason => describe_reason(breach.rule, reason)))
+}
+
+pub fn lines(route: Trip, found: Journey, program: Str, broken: [Breach]) -> List<Line> {
+  claim flags_wrong_marks(result, route)
+  claim every rule: Rule {
+    names_as_broken(result, rule)
+      == any breach in broken { breach.rule == rule and not breach.reasons.is_empty() }
+  }
+
+  claim result.count(line => line.label == :broken) == broken.sum(breach => breach.reasons.size)
+  claim ends_with_verdict(result, broken.is_empty())
+  claim result[0] == Line { label: :routing, value: routing.format(route.standard_flights()) }
+
+  var report = summary(route, found)
+  report.append(flags(route))
+  report.append(reasons(broken))
+  report.push(Line { label: :verdict, value: verdict(program, broken) })
+  report
+}
+
+// Names come from files, so they may hold characters that a terminal would obey.
+pub fn Line.format(self) -> Text {
+  claim result.starts_with("{@label.word}:")
+  claim result.ends_with("{printf.replace_control_chars(@value)}\n")
+  claim result.bytes.count_of('\n') == 1
+
+  "{"{@label.word}:".pad_end(label_width)}{printf.replace_control_chars(@value)}\n"
+}
+
+pub fn format(report: [Line]) -> Text {
+  claim result.bytes == report.flat_map(line => line.format().bytes)
+
+  var text = ""
+  for line in report { text.add(line.format()) }
+  text
 }

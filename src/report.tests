@@ -6,6 +6,6 @@ test "a length leaves out its empty units" {
 }
 
 test "a name can't add a line or move the cursor" {
-  text = line("Journey", "a\nb\u{1b}[2J")
+  text = Line { label: :journey, value: "a\nb\u{1b}[2J" }.format()
   expect text.lines().size == 1 and not text.has('\u{1b}')
 }
