@@ -8,6 +8,7 @@ import ./journey
 import ./legs
 import ./report
 import ./routing
+import ./rule_meanings { is_broken }
 import ./rules
 import ./trip { Trip }
 
@@ -50,17 +51,56 @@ fn read_routing(words: [Text]) -> List<routing.Flight> {
   routing.parse(text.trim_prefix("\u{feff}")) catch e { fail BadInput { message: e.message() } }
 }
 
-fn run(options: Options) -> u8 {
-  world = read_airports(options.airports_file)
-  award = read_rules(options.rules_file, world)
-  flights = read_routing(options.words)
+data Outcome { lines: List<report.Line>, exit_code: u8 }
+
+spec fn is_outcome_for(
+  outcome: Outcome,
+  award: rules.Rules,
+  route: Trip,
+  found: journey.Journey,
+) -> Bool {
+  is_valid = every rule: breaches.Rule { not is_broken(rule, award, route, found) }
+  report.flags_wrong_marks(outcome.lines, route)
+    and (every rule: breaches.Rule {
+      report.names_as_broken(outcome.lines, rule) == is_broken(rule, award, route, found)
+    })
+    and report.ends_with_verdict(outcome.lines, is_valid)
+    and outcome.exit_code == if is_valid { 0 } else { 1 }
+}
+
+fn judge(flights: [routing.Flight], world: airports.Airports, award: rules.Rules) -> Outcome {
+  require not flights.is_empty()
+  claim succeeds
+    == (legs.of(flights, world) returns flown
+      and Trip(flown, 1h * award.max_connection_hours) returns _)
+  claim if succeeds {
+    route = Trip(legs.of(flights, world), 1h * award.max_connection_hours)
+    is_outcome_for(result, award, route, journey.classify(route))
+  }
+
   flown = legs.of(flights, world) catch e { fail BadInput { message: e.message() } }
   route = Trip(flown, award.max_connection()) catch e { fail BadInput { message: e.message() } }
 
   found = journey.classify(route)
   broken = breaches.find(award, route, found)
-  io.write_stdout(report.format(report.lines(route, found, award.program, broken)))
-  if broken.is_empty() { 0 } else { 1 }
+  Outcome {
+    lines: report.lines(route, found, award.program, broken),
+    exit_code: if broken.is_empty() { 0 } else { 1 },
+  }
+}
+
+fn run(options: Options) -> u8 {
+  claim before judge(flights, world, award) {
+    read_routing returned flights
+      and (last read_airports returned read_world and identical(read_world, world))
+      and read_rules returned award
+  }
+
+  world = read_airports(options.airports_file)
+  award = read_rules(options.rules_file, world)
+  outcome = judge(read_routing(options.words), world, award)
+  io.write_stdout(report.format(outcome.lines))
+  outcome.exit_code
 }
 
 fn report_error(exit_code: u8, message: Str) -> u8 {
@@ -68,6 +108,15 @@ fn report_error(exit_code: u8, message: Str) -> u8 {
 }
 
 fn main() -> u8 {
+  // Unless it only printed its help, exiting with 0 or 1 means that the whole report was printed.
+  claim if result <= 1 {
+    cli.read<Options> failed _ or any judge(_, _, _) returned outcome {
+      result == outcome.exit_code and io.printed() == report.format(outcome.lines).bytes
+    }
+  }
+
+  claim if run failed _ { result == 2 or result == 3 }
+
   options = cli.read<Options>("award-route") catch e { return cli.report(e) }
   run(options) catch e {
     match e {
