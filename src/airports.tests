@@ -50,3 +50,17 @@ test "a bad cell is refused" {
   )
   expect parse_rows(row) fails :malformed(_)
 }
+
+// The proof that another airport changes nothing starts from this.
+test "every airport has all of its own row's city" {
+  world = samples.world()
+  for row in samples.airports_file.utf8_lossy().lines()[1..] {
+    [name, codes, zone, time_zone, latitude, longitude] =
+      row.split(',').list() else panic("a row has six cells")
+    for code in codes.words() {
+      city = world.city_of(code) else panic("it's listed")
+      expect city.name == name and city.zone == zone and city.time_zone == time_zone
+      expect latitude.to_float() == city.latitude and longitude.to_float() == city.longitude
+    }
+  }
+}

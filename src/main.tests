@@ -124,3 +124,78 @@ test "marks change nothing but the flags" with scenarios {
       == [first == "", second == "x", third == "x"].count(is_wrong => is_wrong)
   })
 }
+
+test "a round trip is reported in full, with bounds for lengths that aren't exact" with scenarios {
+  with_tool(() => {
+    expect check(
+      "EWR BA 01APR27+1 xLGW//LHR BA 02APR27 1500-1830 FCO AZ 09APR27 0900-1105 CDG AF 11APR27 1310-1530 JFK"
+    )
+      == CommandResult {
+        stdout: """
+          Routing:     EWR BA 01APR27+1 xLGW // LHR BA 02APR27 1500-1830 FCO AZ 09APR27 0900-1105 CDG AF 11APR27 1310-1530 JFK
+          Journey:     round trip from New York to Rome
+          Turnaround:  FCO (6d 14h 30m)
+          Segments:    4 flown
+          Overland:    1: LGW // LHR
+          Stopovers:   1: CDG (2d 2h 5m)
+          Connections: 1: LGW // LHR (at most 15h)
+          Result:      valid for Example Miles
+
+          """,
+      }
+  })
+}
+
+test "the printed routing gives the same report, with nothing left to flag" with scenarios {
+  typed = each(
+    "jfk ba178 1mar27 18:30-06:30+1 lhr ba304 2027-03-02 0845-1100 cdg//x/fco lh 9mar2027 ewr",
+    "hnd jl 2mar27 0030-1230-1 hnl//hnl aa 1mar27 1500-2230 x lax qf 5mar27+2 syd",
+    "jfk aa 1mar2127 ewr",
+  )
+  with_tool(() => {
+    first = check(typed)
+    lines = first.stdout.lines()
+    again = check("", input: lines[0].trim_prefix("Routing:"))
+    expect again.exit_code == first.exit_code
+    expect again.stdout.lines() == lines.filter(line => not line.starts_with("Flagged:"))
+  })
+}
+
+test "each refusal of a routing names what's wrong" with scenarios {
+  (typed, message) = each(
+    ("JFK BA 01MAR27 xLHR", "LHR is marked x, but isn't between two flights"),
+    ("JFK BA 01MAR27 LHR // CDG", "an overland gap has to be between two flights"),
+    ("JFK BA 01MAR27 JFK", "a flight can't go from JFK to JFK"),
+    ("JFK BA 27MAR27 1300-0130+1 LHR", "the clocks at LHR skip that time on 28MAR27"),
+    ("JFK BA 31DEC9999 LHR", "a date is too close to the end of the calendar"),
+    (
+      "JFK BA 01MAR27 1830-0630 LHR",
+      "JFK-LHR lands before it leaves: if it lands on a later date, add +1 or +2",
+    ),
+    ("JFK BA 01MAR27+1 LHR BA 01MAR27 CDG", "LHR-CDG leaves before the previous flight lands"),
+    (
+      "BOS AA 06NOV27 0100-0200 JFK AA 07NOV27 0130-0500 MIA",
+      "can't tell whether the stop at JFK is a connection: "
+        + "the clocks go back, so a time beside it happens twice",
+    ),
+  )
+  with_tool(() => { expect check(typed) == refusal(message) })
+}
+
+test "each refusal of a file names what's wrong" with scenarios {
+  (row, message) = each(
+    ("Oslo,ENGM,Europe,UTC,0,0", `Oslo's airport "ENGM" isn't three letters`),
+    ("london,LTN,Europe,UTC,0,0", "london has two rows: list a city's airports in one"),
+    ("Oslo,OSL,Europe,Oslo,0,0", `Oslo's time zone "Oslo" isn't one such as Europe/London`),
+    ("Oslo,OSL,EUROPE,UTC,0,0", `a zone is spelled both "Europe" and "EUROPE"`),
+  )
+  with_tool(() => {
+    write_file(
+      "rules.json",
+      `{"program": "P", "max_connection_hours": 4, "no_stopover_zones": ["Mars"]}`,
+    )
+    expect check("") == refusal(`rules.json: no airport is in the zone "Mars"`)
+    write_file("airports.csv", samples.airports_file + row.bytes)
+    expect check("") == refusal("airports.csv: {message}")
+  })
+}

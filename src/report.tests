@@ -9,3 +9,19 @@ test "a name can't add a line or move the cursor" {
   text = Line { label: :journey, value: "a\nb\u{1b}[2J" }.format()
   expect text.lines().size == 1 and not text.has('\u{1b}')
 }
+
+table Unit | minutes: Int {
+  d        | 1440
+  h        | 60
+  m        | 1
+}
+
+test "a length's parts add up to it" (minutes: u32) {
+  var total = 0
+  for part in format_duration(1m * Int(minutes)).words() {
+    unit = Unit.from_name(part.last_bytes(1)) else panic("it has a unit")
+    total += unit.minutes * (part[..part.size - 1].to_int() else panic("it has a number"))
+  }
+
+  expect total == minutes
+}

@@ -101,3 +101,31 @@ test "a damaged routing is refused, or reads back the same" (position: u16, dama
   flights = parse("{text[..at]}{damage}{text[at + 1..]}") catch _ { return }
   expect parse(format(flights)) == flights
 }
+
+// Reading back can't catch a slip that both directions make, such as a month in the wrong place.
+test "a routing means what it says" {
+  expect parse("jfk ba0178 2mar27 1835-0610+1 xlhr//lgw u2 3mar2027 fco") == [
+    Flight {
+      origin: "JFK",
+      destination: "LHR",
+      carrier: "BA",
+      number: "0178",
+      schedule: Schedule {
+        date: time.Date { year: 2027, month: 3, day: 2 },
+        times: Times { departure: clock(18 * 60 + 35), arrival: clock(6 * 60 + 10) },
+        day_shift: 1,
+      },
+    },
+    Flight {
+      origin: "LGW",
+      destination: "FCO",
+      carrier: "U2",
+      schedule: Schedule { date: time.Date { year: 2027, month: 3, day: 3 } },
+      follows_x: true,
+    },
+  ]
+
+  for at, month in "JAN FEB MAR APR MAY JUN JUL AUG SEP OCT NOV DEC".words().list() {
+    expect parse("JFK BA 28{month}99 LHR")[0].schedule.date == time.Date.of(2099, at + 1, 28)
+  }
+}
