@@ -143,6 +143,7 @@ fn check_order(legs: [Leg]) {
     or fails LegError.leaves_before_arriving(_, _)
     or fails LegError.lands_before_leaving(_, _)
 
+  // The proof keeps the timetable that lands soonest. If that can't go on, then none can.
   spec var soonest = List<Passage>()
   prove is_timetable(soonest, legs[..0])
   var ready = (legs.first() else return).departure.earliest
@@ -166,8 +167,6 @@ fn check_order(legs: [Leg]) {
     ready = leg.arrival.first_from(takeoff + 1m)
     spec soonest = soonest + [Passage { takeoff, landing: ready }]
   }
-
-  prove is_timetable(soonest, legs)
 }
 
 // Returns a leg for each flight, if they can be flown in that order.

@@ -53,6 +53,8 @@ fn read_routing(words: [Text]) -> List<routing.Flight> {
 
 data Outcome { lines: List<report.Line>, exit_code: u8 }
 
+// Just the wrong marks are flagged, just the broken rules are named, and the verdict and the exit
+// code go by the rules alone.
 spec fn is_outcome_for(
   outcome: Outcome,
   award: rules.Rules,

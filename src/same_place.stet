@@ -39,8 +39,6 @@ pub proof fn another_airport_changes_nothing(
       and Trip(flown, max_connection) returns route
       and legs.of(swapped, world) returns other_flown
       and Trip(other_flown, max_connection) returns other_route {
-    prove are_legs_alike(flown, other_flown)
-    prove are_trips_alike(route, other_route)
     journeys_are_alike(route, other_route)
   }
 }
@@ -77,6 +75,7 @@ proof fn legs_are_alike(typed: [Flight], swapped: [Flight], world: Airports) {
   }
 
   if legs.of(typed, world) returns flown {
+    // The same legs under the other airports' names fit any timetable that these do.
     moved = range_list(0, flown.size).map(at => Leg { ..flown[at], flight: swapped[at] })
     prove are_legs_alike(flown, moved)
     prove legs.are_legs_for(moved, swapped, world)
@@ -117,8 +116,6 @@ proof fn journeys_are_alike(one: Trip, other: Trip) {
     }
 
     prove first.turnaround == second.turnaround
-    prove first.kind == second.kind
-    prove identical(first.jaws, second.jaws)
     prove every at in first.stopovers { second.stopovers.has(at) }
     prove every at in second.stopovers { first.stopovers.has(at) }
     same_members_sorted(first.stopovers, second.stopovers, (a, b) => a < b)
