@@ -78,6 +78,8 @@ fn judge(flights: [routing.Flight], world: airports.Airports, award: rules.Rules
   claim if succeeds {
     route = Trip(legs.of(flights, world), 1h * award.max_connection_hours)
     is_outcome_for(result, award, route, journey.classify(route))
+      and result.lines[0]
+        == report.Line { label: :routing, value: routing.format(route.standard_flights()) }
   }
 
   flown = legs.of(flights, world) catch e { fail BadInput { message: e.message() } }
@@ -110,7 +112,7 @@ fn report_error(exit_code: u8, message: Str) -> u8 {
 }
 
 fn main() -> u8 {
-  // Unless it only printed its help, exiting with 0 or 1 means that the whole report was printed.
+  // Once the options are read, exiting with 0 or 1 means that the whole report was printed.
   claim if result <= 1 {
     cli.read<Options> failed _ or any judge(_, _, _) returned outcome {
       result == outcome.exit_code and io.printed() == report.format(outcome.lines).bytes
