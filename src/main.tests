@@ -199,3 +199,16 @@ test "each refusal of a file names what's wrong" with scenarios {
     expect check("") == refusal("airports.csv: {message}")
   })
 }
+
+// Both stops in Chicago could take no time at all, so the earlier one is the turnaround.
+test "a flight's times don't break a tie that they leave open" with scenarios {
+  times = each("", "1200-1300")
+  with_tool(() => {
+    checked = check(
+      "JFK AA 01MAR27 xBOS AA 01MAR27 xDCA AA 01MAR27 xORD AA 01MAR27 xYYZ "
+        + "AA 01MAR27 {times} xMDW AA 01MAR27 JFK"
+    )
+    expect checked.stdout.contains("Turnaround:  ORD ")
+    expect checked.exit_code == 0
+  })
+}

@@ -65,3 +65,12 @@ test "a stop runs from where one flight lands to where the next leaves" {
   expect (stop.arrival_airport, stop.departure_airport) == ("LGW", "ORY")
   expect stop.length == Length { shortest: 62h, longest: 85h + 59m }
 }
+
+test "a stop never ends before it begins" {
+  expect only_stop("JFK BA 01MAR27+1 LHR BA 02MAR27 CDG").length
+    == Length { shortest: 0m, longest: 23h + 59m }
+
+  // Both times happen twice, but the first 0145 can't follow the second 0130.
+  repeated = only_stop("BOS AA 06NOV27 2330-0130+1 JFK AA 07NOV27 0145-0500 MIA", 10m)
+  expect repeated.length == Length { shortest: 15m, longest: 75m } and repeated.kind == :stay
+}
