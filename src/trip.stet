@@ -1,6 +1,6 @@
 // A trip's flights, and the stops between them.
 import ./airports { City }
-import ./legs { Leg }
+import ./legs { Leg, Window }
 import ./routing
 
 // How long a stop lasts. The two differ if a flight beside it has no times.
@@ -62,12 +62,33 @@ fn kind_of(length: Length, max_connection: Duration) -> StopKind? {
   none
 }
 
+// The traveler may land at the one moment, and leave again at the other.
+spec fn is_possible(landing: Moment, takeoff: Moment, arrival: Window, departure: Window) -> Bool {
+  arrival.includes(landing) and departure.includes(takeoff) and landing <= takeoff
+}
+
+// Some possible stop is this long, and none is shorter.
+spec fn is_shortest(length: Duration, arrival: Window, departure: Window) -> Bool {
+  (any landing: Moment, takeoff: Moment {
+    is_possible(landing, takeoff, arrival, departure) and takeoff - landing == length
+  })
+    and every landing: Moment, takeoff: Moment {
+      if is_possible(landing, takeoff, arrival, departure) { length <= takeoff - landing }
+    }
+}
+
 spec fn may_connect(before: Leg, after: Leg, max_connection: Duration) -> Bool {
-  after.departure.earliest - before.arrival.latest <= max_connection
+  any landing: Moment, takeoff: Moment {
+    is_possible(landing, takeoff, before.arrival, after.departure)
+      and takeoff - landing <= max_connection
+  }
 }
 
 spec fn may_stay(before: Leg, after: Leg, max_connection: Duration) -> Bool {
-  after.departure.latest - before.arrival.earliest > max_connection
+  any landing: Moment, takeoff: Moment {
+    is_possible(landing, takeoff, before.arrival, after.departure)
+      and takeoff - landing > max_connection
+  }
 }
 
 spec fn is_unclear(before: Leg, after: Leg, max_connection: Duration) -> Bool {
@@ -83,11 +104,12 @@ spec fn is_stop_between(stop: Stop, before: Leg, after: Leg, max_connection: Dur
     and stop.departure_airport == after.flight.origin
     and identical(stop.arrival_city, before.destination)
     and identical(stop.departure_city, after.origin)
-    and stop.length.shortest == after.departure.earliest - before.arrival.latest
+    and is_shortest(stop.length.shortest, before.arrival, after.departure)
     and stop.length.longest == after.departure.latest - before.arrival.earliest
 }
 
 fn stop_between(before: Leg, after: Leg, max_connection: Duration) -> Stop {
+  proved require before.arrival.earliest <= after.departure.latest
   claim fails == is_unclear(before, after, max_connection)
   claim if succeeds { is_stop_between(result, before, after, max_connection) }
 
@@ -95,7 +117,7 @@ fn stop_between(before: Leg, after: Leg, max_connection: Duration) -> Stop {
   // and the "at least" or "at most" that's printed is true.
   claim if succeeds {
     every landing: Moment, takeoff: Moment {
-      if before.arrival.includes(landing) and after.departure.includes(takeoff) {
+      if is_possible(landing, takeoff, before.arrival, after.departure) {
         (result.kind == :connection) == (takeoff - landing <= max_connection)
           and result.length.shortest <= takeoff - landing <= result.length.longest
       }
@@ -125,6 +147,7 @@ fn stop_between(before: Leg, after: Leg, max_connection: Duration) -> Stop {
 
 pub fn Trip.new(take flown: List<Leg>, max_connection: Duration) -> Trip {
   require not flown.is_empty()
+  proved require legs.can_be_flown(flown)
   claim fails == any at in 1..(old flown).size {
     is_unclear((old flown)[at - 1], (old flown)[at], max_connection)
   }
