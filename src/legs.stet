@@ -13,7 +13,7 @@ pub spec fn Window.includes(self, moment: Moment) -> Bool {
 }
 
 // Returns the window's first moment that isn't before `start`.
-fn Window.first_from(self, start: Moment) -> Moment {
+pub fn Window.first_from(self, start: Moment) -> Moment {
   require start <= @latest
 
   if start <= @earliest { return @earliest }

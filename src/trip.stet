@@ -108,6 +108,20 @@ spec fn is_stop_between(stop: Stop, before: Leg, after: Leg, max_connection: Dur
     and stop.length.longest == after.departure.latest - before.arrival.earliest
 }
 
+// The windows may overlap, and nobody leaves before landing.
+fn shortest_stop(arrival: Window, departure: Window) -> Duration {
+  proved require arrival.earliest <= departure.latest
+  claim is_shortest(result, arrival, departure)
+
+  takeoff = departure.first_from(arrival.earliest)
+  if arrival.is_whole_day { return takeoff - min(arrival.latest, takeoff) }
+
+  // A time that the clocks repeat gives two landings, and the second may be too late.
+  after_first = takeoff - arrival.earliest
+  if departure.latest < arrival.latest { return after_first }
+  min(after_first, departure.first_from(arrival.latest) - arrival.latest)
+}
+
 fn stop_between(before: Leg, after: Leg, max_connection: Duration) -> Stop {
   proved require before.arrival.earliest <= after.departure.latest
   claim fails == is_unclear(before, after, max_connection)
@@ -125,7 +139,7 @@ fn stop_between(before: Leg, after: Leg, max_connection: Duration) -> Stop {
   }
 
   length = Length {
-    shortest: after.departure.earliest - before.arrival.latest,
+    shortest: shortest_stop(before.arrival, after.departure),
     longest: after.departure.latest - before.arrival.earliest,
   }
 
