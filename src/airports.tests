@@ -64,3 +64,14 @@ test "every airport has all of its own row's city" {
     }
   }
 }
+
+test "spacing that can't be seen doesn't make another city or zone" {
+  york = "New York,JFK,North America,UTC,0,0\n"
+  gap = each("  ", "\t", "\u{a0}", " \u{200b}")
+  expect parse_rows("{york}New{gap}York,EWR,North America,UTC,0,0") fails :repeated_city(_)
+  expect parse_rows("{york}Boston,BOS,North{gap}America,UTC,0,0") fails :two_spellings(_, _)
+}
+
+test "a zone that can't be seen is blank" {
+  expect parse_rows("Boston,BOS,{each("\u{a0}", "\u{200b}")},UTC,0,0") fails :malformed(_)
+}
