@@ -75,3 +75,37 @@ test "spacing that can't be seen doesn't make another city or zone" {
 test "a zone that can't be seen is blank" {
   expect parse_rows("Boston,BOS,{each("\u{a0}", "\u{200b}")},UTC,0,0") fails :malformed(_)
 }
+
+fn is_unseen(char: Char) -> Bool { char.is_space() or unicode.is_default_ignorable(char) }
+
+// The character makes a new name if it can be seen, and otherwise the file is refused.
+fn try_in_names(char: Char) {
+  cell = if char == '"' { "\"\"" } else { "{char}" }
+  york = "New York,JFK,North America,UTC,0,0\n"
+  for name in ["{cell}New York", "New{cell} York", "New {cell}York", "New York{cell}"] {
+    rows = "{york}\"{name}\",EWR,North America,UTC,0,0"
+    if is_unseen(char) {
+      expect parse_rows(rows) fails :repeated_city(_)
+    } else {
+      expect parse_rows(rows).city_of("EWR")?.name != "New York"
+    }
+  }
+
+  in_zone = "{york}Boston,BOS,\"North {cell}America\",UTC,0,0"
+  alone = "Boston,BOS,\"{cell}\",UTC,0,0"
+  if is_unseen(char) {
+    expect parse_rows(in_zone) fails :two_spellings(_, _)
+    expect parse_rows(alone) fails :malformed(_)
+  } else {
+    expect parse_rows(in_zone).has_zone("North {char}America")
+    expect parse_rows(alone).has_zone("{char}")
+  }
+}
+
+test "no character that can't be seen makes a new name" {
+  for code in 0..=0x10ffff {
+    if Char.of(u32(code)) is some(char) and is_unseen(char) { try_in_names(char) }
+  }
+}
+
+test "a character makes a new name just if it can be seen" (char: Char) { try_in_names(char) }
