@@ -40,5 +40,6 @@
   a stop's kind. On that 25-hour day, a stop within one date needs times under a 24-hour limit.
 - Time zone rules are built into the program, so it needs rebuilding when a country changes its own.
 - The airports file is refused if it lists an airport or a city twice, or spells a zone two ways.
-  Two cities with one name need telling apart, as in "Portland OR".
+  Case, extra spaces and invisible characters don't make a different name. Two cities with one name
+  need telling apart, as in "Portland OR".
 - The rules file is refused if it has an unknown key, or a zone that no airport is in.

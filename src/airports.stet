@@ -6,7 +6,7 @@ import unicode
 import zone
 import ./routing { AirportCode }
 
-pub type Name = Text where not it.is_empty(), "can't be blank"
+pub type Name = Text where not name_key(it).is_empty(), "can't be blank"
 type Latitude = F64 where -90.0 <= it <= 90.0, "must be from -90 to 90"
 type Longitude = F64 where -180.0 <= it <= 180.0, "must be from -180 to 180"
 
@@ -57,12 +57,18 @@ pub fn parse(text: Str) -> Airports {
   airports
 }
 
+// Two names have the same key if they differ only in case, spacing or invisible characters.
+fn name_key(name: Str) -> Text {
+  visible = unicode.split_where(name, unicode.is_default_ignorable).join("")
+  unicode.name_key(unicode.words(visible).join(" "))
+}
+
 // Names are compared exactly from here on, so "London" and "LONDON" would be two places.
 fn check_names(rows: [Row]) {
   var cities = Set<Text>(), zones = Map<Text, Text>()
   for row in rows {
-    if not cities.add(unicode.name_key(row.city)) { fail AirportsError.repeated_city(row.city) }
-    spelling = zones.get_or_insert(unicode.name_key(row.zone), row.zone)
+    if not cities.add(name_key(row.city)) { fail AirportsError.repeated_city(row.city) }
+    spelling = zones.get_or_insert(name_key(row.zone), row.zone)
     if spelling != row.zone { fail AirportsError.two_spellings(spelling, row.zone) }
   }
 }
