@@ -53,8 +53,8 @@ fn read_routing(words: [Text]) -> List<routing.Flight> {
 
 data Outcome { lines: List<report.Line>, exit_code: u8 }
 
-// Just the wrong marks are flagged, just the broken rules are named, and the verdict and the exit
-// code go by the rules alone.
+// The summary is this trip's, just the wrong marks are flagged, just the broken rules are named,
+// and the verdict and the exit code go by the rules alone.
 spec fn is_outcome_for(
   outcome: Outcome,
   award: rules.Rules,
@@ -62,7 +62,8 @@ spec fn is_outcome_for(
   found: journey.Journey,
 ) -> Bool {
   is_valid = every rule: breaches.Rule { not is_broken(rule, award, route, found) }
-  report.flags_wrong_marks(outcome.lines, route)
+  report.summarizes(outcome.lines, route, found)
+    and report.flags_wrong_marks(outcome.lines, route)
     and (every rule: breaches.Rule {
       report.names_as_broken(outcome.lines, rule) == is_broken(rule, award, route, found)
     })

@@ -212,3 +212,35 @@ test "a flight's times don't break a tie that they leave open" with scenarios {
     expect checked.exit_code == 0
   })
 }
+
+test "the journey names the cities at the ends of each direction" with scenarios {
+  (path, expected) = each(
+    ("JFK LHR BOS", "open jaw from New York to London, back from London to Boston"),
+    ("JFK LHR//CDG BOS", "open jaw from New York to London, back from Paris to Boston"),
+    ("JFK EWR", "round trip from New York to New York"),
+  )
+  with_tool(() => {
+    expect check(samples.routing_for(path)).stdout.lines()[1] == "Journey:     {expected}"
+  })
+}
+
+test "every stop is listed, and a rule that's broken twice counts once" with scenarios {
+  with_tool(() => {
+    expect check(
+      "JFK BA 01APR27 0800-2000 LHR LH 05APR27 0900-1130 xFRA // CDG AF 06APR27 0900-1100 FCO "
+        + "LH 09APR27 0900-0940 LHR BA 12APR27 0900-1200 xBOS AA 12APR27 1400-1500 JFK"
+    ).stdout.lines()[1..]
+      == [
+        "Journey:     round trip from New York to Rome",
+        "Turnaround:  FCO (2d 22h)",
+        "Segments:    6 flown",
+        "Overland:    1: FRA // CDG",
+        "Stopovers:   2: LHR (3d 13h), LHR (2d 23h 20m)",
+        "Connections: 2: FRA // CDG (21h 30m), BOS (2h)",
+        "Broken:      max_stopovers: 2 stopovers, and the limit is 1",
+        "Broken:      carriers: LHR-FRA is on LH, which isn't allowed",
+        "Broken:      carriers: FCO-LHR is on LH, which isn't allowed",
+        "Result:      not valid for Example Miles, 2 rules broken",
+      ]
+  })
+}

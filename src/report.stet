@@ -40,7 +40,11 @@ fn format_length(stop: Stop) -> Text {
   }
 }
 
-fn describe_stop(stop: Stop) -> Text { "{stop.place()} ({format_length(stop)})" }
+fn describe_stop(stop: Stop) -> Text {
+  claim result.starts_with(stop.arrival_airport)
+
+  "{stop.place()} ({format_length(stop)})"
+}
 
 fn describe_mark(stop: Stop) -> Text {
   claim result.starts_with(stop.arrival_airport)
@@ -51,7 +55,17 @@ fn describe_mark(stop: Stop) -> Text {
   }
 }
 
+spec fn gives_kind(value: Str, kind: journey.Kind) -> Bool {
+  match kind {
+    :one_way => value.starts_with("one way")
+    :round_trip => value.starts_with("round trip")
+    :open_jaw => value.starts_with("open jaw")
+  }
+}
+
 fn describe_journey(route: Trip, found: Journey) -> Text {
+  claim gives_kind(result, found.kind)
+
   outline = "{found.kind.description} from {route.origin().name}"
   at = found.turnaround else return "{outline} to {route.end().name}"
   stop = route.stops[at]
@@ -63,7 +77,13 @@ fn describe_journey(route: Trip, found: Journey) -> Text {
   text
 }
 
+spec fn gives_count(value: Str, count: Int) -> Bool {
+  if count == 0 { value == "0" } else { value.starts_with("{count}: ") }
+}
+
 fn counted(items: [Text]) -> Text {
+  claim gives_count(result, items.size)
+
   if items.is_empty() { "0" } else { "{items.size}: {items.join(", ")}" }
 }
 
@@ -72,7 +92,27 @@ fn verdict(program: Str, broken: [Breach]) -> Text {
   "not valid for {program}, {broken.size.with_noun("rule", "rules")} broken"
 }
 
+spec fn gives_turnaround(value: Str, route: Trip, turnaround: Size?) -> Bool {
+  at = turnaround else return value == "none"
+  route.stops.get(at) is some(stop) and value.starts_with(stop.arrival_airport)
+}
+
+// The lines after the routing begin with the trip's kind, its turnaround and its counts.
+pub spec fn summarizes(lines: [Line], route: Trip, found: Journey) -> Bool {
+  gaps = route.stops.count(stop => stop.arrival_airport != stop.departure_airport)
+  connections = route.stops.count(stop => stop.kind == :connection)
+  lines.size >= 7
+    and (lines[1].label == :journey and gives_kind(lines[1].value, found.kind))
+    and (lines[2].label == :turnaround
+      and gives_turnaround(lines[2].value, route, found.turnaround))
+    and (lines[3].label == :segments and lines[3].value == "{route.legs.size} flown")
+    and (lines[4].label == :overland and gives_count(lines[4].value, gaps))
+    and (lines[5].label == :stopovers and gives_count(lines[5].value, found.stopovers.size))
+    and (lines[6].label == :connections and gives_count(lines[6].value, connections))
+}
+
 fn summary(route: Trip, found: Journey) -> List<Line> {
+  claim summarizes(result, route, found)
   claim every line in result { line.label is not :flagged | :broken | :verdict }
 
   stops = route.stops
@@ -141,6 +181,7 @@ fn reasons(broken: [Breach]) -> List<Line> {
 }
 
 pub fn lines(route: Trip, found: Journey, program: Str, broken: [Breach]) -> List<Line> {
+  claim summarizes(result, route, found)
   claim flags_wrong_marks(result, route)
   claim every rule: Rule {
     names_as_broken(result, rule)
