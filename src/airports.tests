@@ -1,3 +1,4 @@
+import time
 import ./samples
 
 fn parse_rows(rows: Str) -> Airports {
@@ -61,6 +62,19 @@ test "every airport has all of its own row's city" {
       city = world.city_of(code) else panic("it's listed")
       expect city.name == name and city.zone == zone and city.time_zone == time_zone
       expect latitude.to_float() == city.latitude and longitude.to_float() == city.longitude
+    }
+  }
+}
+
+// The proof that flights are timed by their cities' clocks starts from this.
+test "a city has the clocks of the time zone that its row names" {
+  for name in tzdata.names() {
+    world = parse_rows("Elsewhere,AAA,Z,Asia/Tokyo,0,0\nHere,BBB,Z,{name},0,0")
+    clocks = world.clocks_in(world.city_of("BBB") else panic("it's listed"))
+    named = tzdata.load(name) else panic("it's in the database")
+    for month in [1, 7] {
+      date = time.Date.of(2027, month, 1) else panic("it's a date")
+      expect clocks.start_of_day(date) == named.start_of_day(date)
     }
   }
 }

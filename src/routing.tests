@@ -19,6 +19,15 @@ test "either side of a gap may have the x" {
     == "JFK BA 01MAR27 xLHR // LGW BA 01MAR27 FCO"
 }
 
+test "each x marks its own stop, and no later one" {
+  (first, second, third) = (each("x", ""), each("x", ""), each("x", ""))
+  gap = each("", "//ORY")
+  flights =
+    parse("JFK BA 1MAR27 {first}LHR BA 1MAR27 {second}CDG{gap} BA 1MAR27 {third}FCO BA 1MAR27 ATH")
+  expect flights.map(flight => flight.follows_x)
+    == [false, first == "x", second == "x", third == "x"]
+}
+
 test "a code that starts with X isn't a mark" {
   text = "XIY X3 01MAR27 XMN XQ 05MAR27 xXIY MU 05MAR27 XRY"
   expect parse(text).map(flight => flight.follows_x) == [false, false, true]

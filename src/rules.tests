@@ -5,6 +5,27 @@ test "the connection limit is in hours" {
     == 240m
 }
 
+test "a rule that's left out has no limit" {
+  expect parse(`{"program": "P", "max_connection_hours": 4}`, samples.world()) == Rules {
+    program: "P",
+    max_connection_hours: 4,
+    journeys: none,
+    max_segments: none,
+    max_segments_each_way: none,
+    max_stopovers: none,
+    max_one_way_stopovers: none,
+    max_overland_gaps: none,
+    max_open_jaws: none,
+    open_jaws_within_zone: false,
+    no_home_zone_stopovers: false,
+    no_stopover_zones: [],
+    forbidden_transits: [],
+    carriers: none,
+    blackouts: [],
+    max_trip_days: none,
+  }
+}
+
 test "a rule that's missing, misspelled, repeated or out of range is refused" {
   rest = each(
     "",
