@@ -1,14 +1,25 @@
 # Notes
 
 ## Open questions about the spec
+- **When does a flight with no times land?** On the date that it leaves, unless it has a `+1` or the
+  like. The spec's agents write only dates, and rules 3 and 4 below fail if they leave that off. In
+  `LAX QF 05MAR27 xSYD QF 07MAR27 AKL`, the real flight lands on the 7th, but the x is flagged and
+  the trip is rejected for a stopover. The alternative is to ask for the landing date whenever it
+  could matter, which would refuse most routings that have dates two days apart.
 - **Are "airport zones" award zones or time zones?** The airports file gives both, since the rules
   need the first and a stop's actual length needs the second.
 - **How is the turnaround found?** The spec doesn't say. It's taken to be the farthest stay, so the
   airports file also gives each city's position. A program may prefer the longest stay.
 - **What if dates alone don't show whether a stop is a connection?** The routing is refused, with a
   request for times. Trusting the x would let the mark decide.
-- **When does a flight with no times land?** On the date that it leaves, unless it has a `+1` or the
-  like. An agent who leaves that off an overnight flight makes the next stop look a day longer.
+- **Should the rest of the routing settle an unclear stop?** Only its own landing and takeoff are
+  used. So `JFK BA 01MAR27 xLHR BA 02MAR27 0400-0600 CDG` is refused, though nobody can reach London
+  early enough for a stay. Using every date would accept it, but would also pass a long stay in
+  `JFK AA 04MAR27 0800-1100 xLAX QF 05MAR27 SYD` as a connection, for want of a `+2`.
+- **Can a trip that ends elsewhere turn at a connection?** It can't. So `JFK`, `xLHR`, `BOS` is one
+  way from New York to Boston, where `JFK`, `xLHR`, `JFK` is a round trip to London.
+- **Should a flight or a gap that's impossibly quick be refused?** Only their order is checked, so
+  `LHR // SYD` can be a connection of no time at all.
 - **Is a missing x a contradicting mark?** It's flagged as one. No flag counts as a broken rule.
 - **Is the turnaround one of the "longer stops"?** It's shown apart, and uses up no stopover.
 - **Does any overland gap make a trip open-ended?** Only one at the turnaround does. The rules can
@@ -31,7 +42,8 @@
   airport to itself are refused. A gap from an airport to itself is dropped.
 - An x on either side of a gap marks the whole stop. The standard routing puts it on the first.
 - A change of airport within a city is listed as overland, but no rule counts it.
-- In a tie for the turnaround, a stop with no exact length counts as the shortest that it could be.
+- In a tie for the turnaround, a stop with no exact length counts as the shortest that its landing
+  and takeoff allow.
 - A stop with a gap is in the zones of both its cities.
 - A routing is refused if it has an unknown airport, a flight that lands before it leaves or leaves
   before the last one lands, or a time that the clocks skip. A flight takes at least a minute, even
