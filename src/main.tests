@@ -244,3 +244,22 @@ test "every stop is listed, and a rule that's broken twice counts once" with sce
       ]
   })
 }
+
+test "a flight or a gap that's too quick is refused, and named" with scenarios {
+  (typed, message) = each(
+    (
+      "JFK BA 01MAR27 0900-2100 xLHR // SYD QF 02MAR27 0900-1400 AKL",
+      "LHR // SYD is too quick, since it takes at least 880 minutes overland",
+    ),
+    (
+      "JFK BA 01MAR27 0900-1500 LHR",
+      "JFK-LHR is too quick, since it takes at least 288 minutes: "
+        + "if it lands on a later date, add +1 or +2",
+    ),
+    (
+      "JFK BA 01MAR27 xLHR BA 01MAR27 0600-0800 CDG",
+      "LHR-CDG leaves before the previous flight lands: JFK-LHR takes at least 288 minutes",
+    ),
+  )
+  with_tool(() => { expect check(typed) == refusal(message) })
+}
