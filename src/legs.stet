@@ -1,7 +1,7 @@
 // Puts a routing's flights on the map, and turns their local dates and times into real moments.
 import time
 import zone
-import ./airports { Airports, City }
+import ./airports { Airports, City, miles_between }
 import ./routing { Flight }
 
 // When something may happen. With only a date, that's any time in a whole day. With a time, it's
@@ -121,13 +121,27 @@ fn locate(flight: Flight, world: Airports) -> Leg {
 // When a flight really leaves and lands.
 pub data Passage { takeoff: Moment, landing: Moment }
 
-// Each flight keeps to its dates and times, takes at least a minute, and waits for the last one.
+spec fn is_time_to_travel(length: Duration, from: City, to: City) -> Bool {
+  length >= 1m * (miles_between(from, to) / 12)
+}
+
+spec fn is_time_to_fly(length: Duration, from: City, to: City) -> Bool {
+  length >= 1m and is_time_to_travel(length, from, to)
+}
+
+// Each flight keeps to its dates and times, and waits for the last one. No flight or gap is quicker
+// than its miles allow.
 pub spec fn is_timetable(passages: [Passage], legs: [Leg]) -> Bool {
   passages.size == legs.size and every at, passage in passages {
     legs[at].departure.includes(passage.takeoff)
       and legs[at].arrival.includes(passage.landing)
-      and passage.landing - passage.takeoff >= 1m
-      and (at == 0 or passages[at - 1].landing <= passage.takeoff)
+      and is_time_to_fly(passage.landing - passage.takeoff, legs[at].origin, legs[at].destination)
+      and (at == 0
+        or is_time_to_travel(
+          passage.takeoff - passages[at - 1].landing,
+          legs[at - 1].destination,
+          legs[at].origin,
+        ))
   }
 }
 
