@@ -18,8 +18,6 @@
   `JFK AA 04MAR27 0800-1100 xLAX QF 05MAR27 SYD` as a connection, for want of a `+2`.
 - **Can a trip that ends elsewhere turn at a connection?** It can't. So `JFK`, `xLHR`, `BOS` is one
   way from New York to Boston, where `JFK`, `xLHR`, `JFK` is a round trip to London.
-- **Should a flight or a gap that's impossibly quick be refused?** Only their order is checked, so
-  `LHR // SYD` can be a connection of no time at all.
 - **Is a missing x a contradicting mark?** It's flagged as one. No flag counts as a broken rule.
 - **Is the turnaround one of the "longer stops"?** It's shown apart, and uses up no stopover.
 - **Does any overland gap make a trip open-ended?** Only one at the turnaround does. The rules can
@@ -35,6 +33,7 @@
 5. A trip that comes home is never called one way, and one that doesn't is never a round trip.
 6. I'm told every rule that my trip breaks, and none that it keeps.
 7. The standard routing is the same trip that I typed.
+8. A routing is refused as impossible exactly when no timetable fits it.
 
 ## Other rules
 - A two-digit year is in the 2000s. A date with no year is refused.
@@ -45,9 +44,9 @@
 - In a tie for the turnaround, a stop with no exact length counts as the shortest that its landing
   and takeoff allow.
 - A stop with a gap is in the zones of both its cities.
-- A routing is refused if it has an unknown airport, a flight that lands before it leaves or leaves
-  before the last one lands, or a time that the clocks skip. A flight takes at least a minute, even
-  if it has no times.
+- A routing is refused if it has an unknown airport, or a time that the clocks skip.
+- An impossible routing's message names the first flight or gap that can't fit. A flight is said to
+  land before it leaves only if its own dates and times say so. Otherwise it's too quick.
 - A time that the clocks repeat may mean either moment, and the routing is refused if that decides
   a stop's kind. On that 25-hour day, a stop within one date needs times under a 24-hour limit.
 - Time zone rules are built into the program, so it needs rebuilding when a country changes its own.

@@ -1,3 +1,4 @@
+import ./legs
 import ./samples { routing_for, trip_of }
 
 // Returns the kind of trip, its turnaround and its stopovers.
@@ -102,6 +103,13 @@ fn path_of(visits: [Visit], swaps: Bool) -> Text {
   words.join(" ")
 }
 
+// Returns none if there are too many connections for one date.
+fn journey_of(path: Str) -> Journey? {
+  // A long trip reaches the day when the clocks go back, which has 25 hours.
+  route = trip_of(routing_for(path), 25h) catch legs.LegError.impossible(_) { return none }
+  classify(route)
+}
+
 test "using a city's other airport never changes the journey" (drawn: List<Visit>) {
   var visits = List<Visit>()
   for visit in drawn {
@@ -111,7 +119,5 @@ test "using a city's other airport never changes the journey" (drawn: List<Visit
 
   if visits.size < 2 { return }
 
-  // A long trip reaches the day when the clocks go back, which has 25 hours.
-  expect classify(trip_of(routing_for(path_of(visits, true)), 25h))
-    == classify(trip_of(routing_for(path_of(visits, false)), 25h))
+  expect journey_of(path_of(visits, true)) == journey_of(path_of(visits, false))
 }

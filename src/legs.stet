@@ -22,12 +22,64 @@ pub fn Window.first_from(self, start: Moment) -> Moment {
 
 pub data Leg { flight: Flight, origin: City, destination: City, departure: Window, arrival: Window }
 
+const fastest_miles_per_minute = 12
+
+fn least_gap_time(from: City, to: City) -> Duration {
+  1m * (miles_between(from, to) / fastest_miles_per_minute)
+}
+
+fn least_flight_time(from: City, to: City) -> Duration { max(1m, least_gap_time(from, to)) }
+
+// A flight or a gap, by its two airports, with the least time that it takes.
+pub data Travel { from: Text, to: Text, least: Duration }
+
+fn Travel.of(leg: Leg) -> Travel {
+  Travel {
+    from: leg.flight.origin,
+    to: leg.flight.destination,
+    least: least_flight_time(leg.origin, leg.destination),
+  }
+}
+
+fn Travel.between(before: Leg, after: Leg) -> Travel {
+  Travel {
+    from: before.flight.destination,
+    to: after.flight.origin,
+    least: least_gap_time(before.destination, after.origin),
+  }
+}
+
+fn Travel.takes(self) -> Text {
+  "takes at least {(@least / 1m).with_noun("minute", "minutes")}"
+}
+
+// Why no timetable fits. `held_up_by` is the previous flight, if its least time set its landing.
+pub type Conflict =
+  | lands_before_leaving(origin: Text, destination: Text)
+  | leaves_before_arriving(origin: Text, destination: Text, held_up_by: Travel?)
+  | flight_too_quick(Travel)
+  | gap_too_quick(Travel)
+
+fn Conflict.message(self) -> Text {
+  advice = "if it lands on a later date, add +1 or +2"
+  match self {
+    :lands_before_leaving(origin, destination) =>
+      "{origin}-{destination} lands before it leaves: {advice}"
+    :leaves_before_arriving(origin, destination, held_up_by) => {
+      reason = held_up_by.map(flight => ": {flight.from}-{flight.to} {flight.takes()}") else ""
+      "{origin}-{destination} leaves before the previous flight lands{reason}"
+    }
+    :flight_too_quick(flight) =>
+      "{flight.from}-{flight.to} is too quick, since it {flight.takes()}: {advice}"
+    :gap_too_quick(gap) => "{gap.from} // {gap.to} is too quick, since it {gap.takes()} overland"
+  }
+}
+
 pub type LegError =
   | unknown_airport(Text)
   | no_such_time(airport: Text, date: time.Date)
   | past_the_calendar
-  | lands_before_leaving(origin: Text, destination: Text)
-  | leaves_before_arriving(origin: Text, destination: Text)
+  | impossible(Conflict)
 
 pub fn LegError.message(self) -> Text {
   match self {
@@ -35,10 +87,7 @@ pub fn LegError.message(self) -> Text {
     :no_such_time(airport, date) =>
       "the clocks at {airport} skip that time on {routing.format_date(date)}"
     :past_the_calendar => "a date is too close to the end of the calendar"
-    :lands_before_leaving(origin, destination) =>
-      "{origin}-{destination} lands before it leaves: if it lands on a later date, add +1 or +2"
-    :leaves_before_arriving(origin, destination) =>
-      "{origin}-{destination} leaves before the previous flight lands"
+    :impossible(conflict) => conflict.message()
   }
 }
 
@@ -153,14 +202,13 @@ pub spec fn can_be_flown(legs: [Leg]) -> Bool {
 // fit each other. So this follows the earliest moment at which the traveler can be ready.
 fn check_order(legs: [Leg]) {
   claim succeeds == can_be_flown(legs)
-  claim succeeds
-    or fails LegError.leaves_before_arriving(_, _)
-    or fails LegError.lands_before_leaving(_, _)
+  claim succeeds or fails LegError.impossible(_)
 
   // The proof keeps the timetable that lands soonest. If that can't go on, then none can.
   spec var soonest = List<Passage>()
   prove is_timetable(soonest, legs[..0])
   var ready = (legs.first() else return).departure.earliest
+  var held_up_by: Travel? = none
   for at, leg in legs {
     invariant is_timetable(soonest, legs[..at])
     invariant ready == if at == 0 { legs[0].departure.earliest } else { soonest[at - 1].landing }
@@ -170,15 +218,29 @@ fn check_order(legs: [Leg]) {
 
     flight = leg.flight
     if leg.departure.latest < ready {
-      fail LegError.leaves_before_arriving(flight.origin, flight.destination)
+      fail LegError.impossible(
+        :leaves_before_arriving(flight.origin, flight.destination, held_up_by)
+      )
+    }
+
+    if at > 0 {
+      gap = Travel.between(legs[at - 1], leg)
+      if leg.departure.latest - ready < gap.least { fail LegError.impossible(:gap_too_quick(gap)) }
+      ready += gap.least
+    }
+
+    if leg.arrival.latest < leg.departure.earliest {
+      fail LegError.impossible(:lands_before_leaving(flight.origin, flight.destination))
     }
 
     takeoff = leg.departure.first_from(ready)
-    if leg.arrival.latest - takeoff < 1m {
-      fail LegError.lands_before_leaving(flight.origin, flight.destination)
+    flown = Travel.of(leg)
+    if leg.arrival.latest - takeoff < flown.least {
+      fail LegError.impossible(:flight_too_quick(flown))
     }
 
-    ready = leg.arrival.first_from(takeoff + 1m)
+    ready = leg.arrival.first_from(takeoff + flown.least)
+    held_up_by = if ready - takeoff == flown.least { flown } else { none }
     spec soonest = soonest + [Passage { takeoff, landing: ready }]
   }
 }
@@ -196,8 +258,7 @@ pub fn of(flights: [Flight], world: Airports) -> List<Leg> {
   // If its airports, dates and times all exist, a routing is refused just when it can't be flown.
   claim every located: List<Leg> {
     if are_legs_for(located, flights, world) {
-      (fails LegError.leaves_before_arriving(_, _) or fails LegError.lands_before_leaving(_, _))
-          == not can_be_flown(located)
+      (fails LegError.impossible(_)) == not can_be_flown(located)
         and succeeds == can_be_flown(located)
     }
   }

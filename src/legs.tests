@@ -28,26 +28,61 @@ test "dates may go backward across the date line" {
   expect legs_of("HND NH 02MAR27 0030-1230-1 HNL HA 01MAR27 1500-2230 LAX").size == 2
 }
 
-test "flights have to be in order" {
-  expect legs_of("JFK BA 01MAR27 1830-0630 LHR") fails :lands_before_leaving("JFK", "LHR")
-  expect legs_of("JFK BA 01MAR27 1000-1500 LHR") fails :lands_before_leaving("JFK", "LHR")
-  expect legs_of("JFK BA 01MAR27+1 LHR BA 01MAR27 CDG") fails :leaves_before_arriving("LHR", "CDG")
-  expect legs_of(
-    "JFK AA 01MAR27 1800-1900 BOS AA 01MAR27 DCA AA 01MAR27 0900-1200 MIA"
-  ) fails :leaves_before_arriving("DCA", "MIA")
+fn conflict_in(text: Str) -> Conflict? {
+  _ = legs_of(text) catch LegError.impossible(conflict) { return conflict }
+  none
 }
 
-test "a flight with no times still takes a minute" {
+test "flights have to be in order" {
+  expect conflict_in("JFK BA 01MAR27 1830-0630 LHR") == :lands_before_leaving("JFK", "LHR")
+  expect conflict_in("JFK BA 01MAR27 1000-1459 LHR") == :lands_before_leaving("JFK", "LHR")
+  expect conflict_in("JFK BA 01MAR27+1 LHR BA 01MAR27 CDG")
+    == :leaves_before_arriving("LHR", "CDG", none)
+  expect conflict_in("JFK AA 01MAR27 1800-1900 BOS AA 01MAR27 DCA AA 01MAR27 0900-1200 MIA")
+    is some(:leaves_before_arriving("DCA", "MIA", _))
+}
+
+// New York is 3,461 miles from London, and five hours behind it.
+test "a flight takes a minute for every 12 miles, rounded down" {
+  arrival = each("1500", "1501", "1947")
+  expect conflict_in("JFK BA 01MAR27 1000-{arrival} LHR")
+    == :flight_too_quick(Travel { from: "JFK", to: "LHR", least: 288m })
+  expect conflict_in("JFK BA 01MAR27 1000-1948 LHR") is none
+}
+
+test "a flight within a city takes a minute, and a gap there takes none" {
+  expect conflict_in("JFK AA 01MAR27 0800-0800 EWR AA 01MAR27 BOS")
+    == :flight_too_quick(Travel { from: "JFK", to: "EWR", least: 1m })
+  expect conflict_in("JFK AA 01MAR27 0800-0801 EWR // LGA AA 01MAR27 0801-0900 BOS") is none
+}
+
+// London is 213 miles from Paris, and an hour behind it.
+test "a gap takes a minute for every 12 miles, rounded down" {
+  start = "JFK BA 01MAR27 0900-2100 LHR // CDG"
+  expect conflict_in("{start} AF 01MAR27 2216-2359 FCO")
+    == :gap_too_quick(Travel { from: "LHR", to: "CDG", least: 17m })
+  expect conflict_in("{start} AF 01MAR27 2217-2359 FCO") is none
+}
+
+test "a flight with no times still takes its least time" {
   start = "JFK AA 01MAR27 0800-0900 BOS AA 01MAR27 DCA"
-  expect legs_of("{start} AA 01MAR27 0900-1200 MIA") fails :leaves_before_arriving("DCA", "MIA")
-  expect legs_of("{start} AA 01MAR27 0901-1200 MIA").size == 3
+  expect conflict_in("{start} AA 01MAR27 0931-1200 MIA")
+    == :leaves_before_arriving("DCA", "MIA", Travel { from: "BOS", to: "DCA", least: 32m })
+  expect conflict_in("{start} AA 01MAR27 0932-1200 MIA") is none
+}
+
+test "a flight that's left too little of its date is only too quick" {
+  expect conflict_in("JFK BA 01MAR27 0900-2243 LHR BA 01MAR27 CDG")
+    == :flight_too_quick(Travel { from: "LHR", to: "CDG", least: 17m })
+  expect conflict_in("JFK BA 01MAR27 0900-2242 LHR BA 01MAR27 CDG") is none
 }
 
 // The first flight can only leave at the first 0130, and land at the second 0120.
 test "a repeated time isn't any of the moments between its two" {
   start = "BOS AA 07NOV27 0130-0120 JFK"
-  expect legs_of("{start} AA 07NOV27 0119-0500 MIA") fails :leaves_before_arriving("JFK", "MIA")
-  expect legs_of("{start} AA 07NOV27 0120-0500 MIA").size == 2
+  expect conflict_in("{start} AA 07NOV27 0119-0500 MIA")
+    == :leaves_before_arriving("JFK", "MIA", none)
+  expect conflict_in("{start} AA 07NOV27 0120-0500 MIA") is none
 }
 
 test "an airport or a date that isn't known is refused" {

@@ -14,13 +14,16 @@ pub fn trip_of(text: Str, max_connection: Duration = 24h) -> Trip {
 }
 
 // Writes out a path such as "JFK xLHR CDG//FCO JFK" as a routing. Each x is a stop within one date,
-// and any other stop is five days. The dates fit only if the path doesn't cross the date line.
+// and any other stop is four days. The dates fit only if there's time to reach each x on that date.
 pub fn routing_for(path: Str) -> Text {
   var text = "", date = time.Date { year: 2027, month: 4, day: 1 }
   stops = path.words().list()
   for at, stop in stops {
     if at > 0 and not stop.starts_with("x") { date = date.plus_days(5) else panic("it's 2027") }
-    text.add(if at == stops.size - 1 { stop } else { "{stop} BA {date} " })
+    text.add(stop)
+    if stops.get(at + 1) is some(next) {
+      text.add(" BA {date}{if next.starts_with("x") { "+0" } else { "+1" }} ")
+    }
   }
 
   text

@@ -8,11 +8,12 @@ awk 'BEGIN {
   for (n = 0; n < 17576; n++) {
     code = substr(letters, int(n / 676) + 1, 1) substr(letters, int(n / 26) % 26 + 1, 1)
     code = code substr(letters, n % 26 + 1, 1)
-    printf "City %d,%s,Zone %d,Europe/London,0,%.2f\n", n, code, n % 10, n / 100
+    printf "City %d,%s,Zone %d,Europe/London,0,%.4f\n", n, code, n % 10, n / 10000
   }
 }' > airports.csv
 
-# The flights go back and forth between AAA and ZZZ, with 20 on one date in each year.
+# The flights go back and forth between AAA and ZZZ, with 20 on one date in each year. Those two are
+# 121 miles apart, so there's time for that.
 awk 'BEGIN {
   for (n = 0; n < 100000; n++) printf "%s BA 01JUN%d\n", n % 2 ? "ZZZ" : "AAA", 2027 + int(n / 20)
   print "AAA"
