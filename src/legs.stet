@@ -121,7 +121,7 @@ pub spec fn is_leg_for(leg: Leg, flight: Flight, world: Airports) -> Bool {
   origin = world.city_of(flight.origin) else return false
   destination = world.city_of(flight.destination) else return false
   schedule = flight.schedule
-  arrival_date = schedule.date.plus_days(schedule.day_shift) else return false
+  arrival_date = schedule.date.plus_days(schedule.day_shift else 0) else return false
   leg.flight == flight
     and identical(leg.origin, origin)
     and identical(leg.destination, destination)
@@ -158,7 +158,7 @@ fn locate(flight: Flight, world: Airports) -> Leg {
     world.city_of(flight.destination) else fail LegError.unknown_airport(flight.destination)
 
   schedule = flight.schedule
-  arrival_date = days_later(schedule.date, schedule.day_shift)
+  arrival_date = days_later(schedule.date, schedule.day_shift else 0)
   departure = window(world.clocks_in(origin), schedule.date, schedule.times?.departure)
     else fail LegError.no_such_time(flight.origin, schedule.date)
   arrival = window(world.clocks_in(destination), arrival_date, schedule.times?.arrival)

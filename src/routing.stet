@@ -15,8 +15,8 @@ pub data Times { departure: time.TimeOfDay, arrival: time.TimeOfDay }
 pub data Schedule {
   date: time.Date,  // The local date of departure.
   times: Times? = none,
-  day_shift: DayShift = 0,  // How many dates later it lands.
-}
+  day_shift: DayShift? = none,  // How many dates later it lands, if a day mark or its times say.
+} where times is none or day_shift is not none
 
 // A routing is a list of these. An overland gap has no entry of its own: it's where one flight's
 // destination isn't the next one's origin. So nothing can count it as a flight.
@@ -105,7 +105,7 @@ fn Words.schedule(edit self) -> Schedule {
   date_word = @next(:date)
   (date_text, date_shift) = split_day_shift(date_word)
   date = parse_date(date_text) else fail SyntaxError.unexpected(:date, date_word)
-  if date_shift is some(day_shift) { return Schedule { date, day_shift } }
+  if date_shift is not none { return Schedule { date, day_shift: date_shift } }
 
   has_times = @peek() is some(word) and word.get(0) is some(first) and first.is_digit()
   if not has_times { return Schedule { date } }
@@ -211,8 +211,11 @@ fn format_schedule(schedule: Schedule) -> Text {
     text.add(" {format_time(times.departure)}-{format_time(times.arrival)}")
   }
 
-  if schedule.day_shift > 0 { text.add("+") }
-  if schedule.day_shift != 0 { text.add_int(schedule.day_shift) }
+  // Times with no day mark already mean the same date.
+  if schedule.day_shift is some(days) and (days != 0 or schedule.times is none) {
+    text.add(if days < 0 { "{days}" } else { "+{days}" })
+  }
+
   text
 }
 

@@ -39,6 +39,13 @@ test "a flight may land the day before it leaves" {
   expect standard("HND NH 2027-03-02-1 HNL") == "HND NH 02MAR27-1 HNL"
 }
 
+test "a day mark for the same date is kept as +0, unless the flight has times" {
+  (date, mark) = (each("01MAR27", "2027-03-01"), each("+0", "-0"))
+  expect standard("JFK BA {date}{mark} LHR") == "JFK BA 01MAR27+0 LHR"
+  expect standard("JFK BA {date} 0900-2100{mark} LHR") == "JFK BA 01MAR27 0900-2100 LHR"
+  expect standard("JFK BA {date} LHR") == "JFK BA 01MAR27 LHR"
+}
+
 test "a routing that can't be read says why" {
   expect parse("") fails :ends_early(:airport)
   expect parse("JFK") fails :ends_early(:carrier)
@@ -75,7 +82,7 @@ data Hop {
   number: u16?,
   date: time.Date,
   times: (Minute, Minute)?,
-  day_shift: DayShift,
+  day_shift: DayShift?,
   follows_x: Bool,
 }
 
@@ -91,12 +98,13 @@ test "the standard spelling reads back as the same flights" (hops: List<Hop>) {
   var flights = List<Flight>()
   for hop in hops.filter(hop => hop.origin != hop.destination) {
     times = hop.times.map(pair => Times { departure: clock(pair.0), arrival: clock(pair.1) })
+    day_shift = if times is none { hop.day_shift } else { some(hop.day_shift else 0) }
     flights.push(Flight {
       origin: hop.origin.airport(),
       destination: hop.destination.airport(),
       carrier: "X3",
       number: hop.number.map(number => "{number}") else "",
-      schedule: Schedule { date: hop.date, times, day_shift: hop.day_shift },
+      schedule: Schedule { date: hop.date, times, day_shift },
       follows_x: hop.follows_x and not flights.is_empty(),
     })
   }
