@@ -263,3 +263,53 @@ test "a flight or a gap that's too quick is refused, and named" with scenarios {
   )
   with_tool(() => { expect check(typed) == refusal(message) })
 }
+
+// The real flight lands on the 7th.
+test "a long flight isn't assumed to land on the date that it leaves" with scenarios {
+  mark = each("x", "")
+  with_tool(() => {
+    expect check("LAX QF 05MAR27 {mark}SYD QF 07MAR27 AKL") == refusal(
+      "can't tell whether the stop at SYD is a connection: "
+        + "give the landing date or the times of the flights beside it, as in 01MAR27+1 or 1830-0630+1"
+    )
+  })
+}
+
+test "a stay is measured from a long flight's latest landing" with scenarios {
+  with_tool(() => {
+    expect check("LAX QF 05MAR27 xSYD QF 09MAR27 AKL") == CommandResult {
+      exit_code: 1,
+      stdout: """
+        Routing:     LAX QF 05MAR27 SYD QF 09MAR27 AKL
+        Journey:     one way from Los Angeles to Auckland
+        Turnaround:  none
+        Segments:    2 flown
+        Overland:    0
+        Stopovers:   1: SYD (at least 1d 7h 11m)
+        Connections: 0
+        Flagged:     SYD is marked x, but is too long for a connection (at least 1d 7h 11m)
+        Broken:      max_one_way_stopovers: 1 stopover on a one-way trip, and the limit is 0
+        Result:      not valid for Example Miles, 1 rule broken
+
+        """,
+    }
+  })
+}
+
+test "a connection is measured from a flight's earliest landing" with scenarios {
+  with_tool(() => {
+    expect check("JFK BA 01MAR27 xLHR BA 02MAR27 0400-0600 CDG") == CommandResult {
+      stdout: """
+        Routing:     JFK BA 01MAR27 xLHR BA 02MAR27 0400-0600 CDG
+        Journey:     one way from New York to Paris
+        Turnaround:  none
+        Segments:    2 flown
+        Overland:    0
+        Stopovers:   0
+        Connections: 1: LHR (at most 18h 12m)
+        Result:      valid for Example Miles
+
+        """,
+    }
+  })
+}
