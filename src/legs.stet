@@ -170,11 +170,11 @@ fn locate(flight: Flight, world: Airports) -> Leg {
 // When a flight really leaves and lands.
 pub data Passage { takeoff: Moment, landing: Moment }
 
-spec fn is_time_to_travel(length: Duration, from: City, to: City) -> Bool {
+pub spec fn is_time_to_travel(length: Duration, from: City, to: City) -> Bool {
   length >= 1m * (miles_between(from, to) / 12)
 }
 
-spec fn is_time_to_fly(length: Duration, from: City, to: City) -> Bool {
+pub spec fn is_time_to_fly(length: Duration, from: City, to: City) -> Bool {
   length >= 1m and is_time_to_travel(length, from, to)
 }
 
@@ -261,6 +261,10 @@ pub fn of(flights: [Flight], world: Airports) -> List<Leg> {
       (fails LegError.impossible(_)) == not can_be_flown(located)
         and succeeds == can_be_flown(located)
     }
+  }
+
+  claim if fails LegError.impossible(_) {
+    any located: List<Leg> { are_legs_for(located, flights, world) }
   }
 
   var legs = List<Leg>()
