@@ -1,21 +1,10 @@
 # Notes
 
 ## Open questions about the spec
-- **When does a flight with no times land?** On the date that it leaves, unless it has a `+1` or the
-  like. The spec's agents write only dates, and rules 3 and 4 below fail if they leave that off. In
-  `LAX QF 05MAR27 xSYD QF 07MAR27 AKL`, the real flight lands on the 7th, but the x is flagged and
-  the trip is rejected for a stopover. The alternative is to ask for the landing date whenever it
-  could matter, which would refuse most routings that have dates two days apart.
 - **Are "airport zones" award zones or time zones?** The airports file gives both, since the rules
   need the first and a stop's actual length needs the second.
 - **How is the turnaround found?** The spec doesn't say. It's taken to be the farthest stay, so the
   airports file also gives each city's position. A program may prefer the longest stay.
-- **What if dates alone don't show whether a stop is a connection?** The routing is refused, with a
-  request for times. Trusting the x would let the mark decide.
-- **Should the rest of the routing settle an unclear stop?** Only its own landing and takeoff are
-  used. So `JFK BA 01MAR27 xLHR BA 02MAR27 0400-0600 CDG` is refused, though nobody can reach London
-  early enough for a stay. Using every date would accept it, but would also pass a long stay in
-  `JFK AA 04MAR27 0800-1100 xLAX QF 05MAR27 SYD` as a connection, for want of a `+2`.
 - **Can a trip that ends elsewhere turn at a connection?** It can't. So `JFK`, `xLHR`, `BOS` is one
   way from New York to Boston, where `JFK`, `xLHR`, `JFK` is a round trip to London.
 - **Is a missing x a contradicting mark?** It's flagged as one. No flag counts as a broken rule.
@@ -34,6 +23,8 @@
 6. I'm told every rule that my trip breaks, and none that it keeps.
 7. The standard routing is the same trip that I typed.
 8. A routing is refused as impossible exactly when no timetable fits it.
+9. If my flights keep within README.md's limits, every "at least" and "at most" is true of my stop,
+   and a right x is never flagged, even when I write only dates.
 
 ## Other rules
 - A two-digit year is in the 2000s. A date with no year is refused.
@@ -43,6 +34,8 @@
 - A change of airport within a city is listed as overland, but no rule counts it.
 - In a tie for the turnaround, a stop with no exact length counts as the shortest that its landing
   and takeoff allow.
+- A stop is measured from its own landing and takeoff alone. One that could be either kind is
+  refused whatever its mark, even if the rest of the routing or its gap's least time would settle it.
 - A stop with a gap is in the zones of both its cities.
 - A routing is refused if it has an unknown airport, or a time that the clocks skip.
 - An impossible routing's message names the first flight or gap that can't fit. A flight is said to

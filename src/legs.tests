@@ -18,6 +18,46 @@ test "a date alone is any minute of that local day" {
   expect leg.arrival.in_utc() == "2027-03-15T00:00:00Z 2027-03-15T23:59:00Z"
 }
 
+test "a flight with no times lands no sooner than its least time after its date begins" {
+  expect legs_of("JFK BA 01MAR27+0 LHR")[0].arrival.in_utc()
+    == "2027-03-01T09:48:00Z 2027-03-01T23:59:00Z"
+  expect legs_of("JFK AA 01MAR27 BOS")[0].arrival.in_utc()
+    == "2027-03-01T05:15:00Z 2027-03-02T04:59:00Z"
+  expect conflict_in("LAX QF 05MAR27+0 SYD") is some(:flight_too_quick(_))
+}
+
+test "a long flight with no day mark may land on a later date, but not an earlier one" {
+  expect legs_of("JFK BA 01MAR27 LHR")[0].arrival.in_utc()
+    == "2027-03-01T09:48:00Z 2027-03-02T15:35:00Z"
+  expect legs_of("HND NH 02MAR27 HNL")[0].arrival.in_utc()
+    == "2027-03-02T10:00:00Z 2027-03-03T02:41:00Z"
+}
+
+// Returns when a flight on that date lands, between two cities on the equator.
+fn arrival_across(degrees: Str, date: Str, from_zone: Str = "UTC", to_zone: Str = "UTC") -> Text {
+  world = airports.parse(
+    "city,airports,zone,time_zone,latitude,longitude\n"
+      + "A,AAA,Z,{from_zone},0,0\nB,BBB,Z,{to_zone},0,{degrees}"
+  )
+  of(routing.parse("AAA BA {date} BBB"), world)[0].arrival.in_utc()
+}
+
+// These are 1,500 and 1,501 whole miles.
+test "a flight is long if it's over 1,500 miles" {
+  expect arrival_across("21.715", "01MAR27") == "2027-03-01T02:05:00Z 2027-03-01T23:59:00Z"
+  expect arrival_across("21.72", "01MAR27") == "2027-03-01T02:05:00Z 2027-03-02T05:09:00Z"
+}
+
+test "a long flight may leave on a date that its destination skips" {
+  expect arrival_across("21.72", "30DEC11", to_zone: "Pacific/Apia")
+    == "2011-12-30T10:00:00Z 2011-12-31T05:09:00Z"
+}
+
+// These clocks were 31 hours apart.
+test "a long flight that can only land on an earlier date is impossible" {
+  expect arrival_across("21.72", "01MAR1800", "America/Juneau", "Asia/Manila") fails :impossible(_)
+}
+
 test "a time that the clocks repeat may be either, and one that they skip is refused" {
   expect legs_of("JFK AA 07NOV27 0130-0500 MIA")[0].departure.in_utc()
     == "2027-11-07T05:30:00Z 2027-11-07T06:30:00Z"

@@ -70,9 +70,9 @@ test "every broken rule is listed, and the exit code is 1" with scenarios {
           Turnaround:  none
           Segments:    3 flown
           Overland:    2: LHR // CDG, FRA // FCO
-          Stopovers:   2: LHR // CDG (at least 2d 23h 1m), FRA // FCO (at least 3d 1m)
+          Stopovers:   2: LHR // CDG (at least 2d 7h 25m), FRA // FCO (at least 3d 1m)
           Connections: 0
-          Flagged:     LHR // CDG is marked x, but is too long for a connection (at least 2d 23h 1m)
+          Flagged:     LHR // CDG is marked x, but is too long for a connection (at least 2d 7h 25m)
           Broken:      max_stopovers: 2 stopovers, and the limit is 1
           Broken:      max_one_way_stopovers: 2 stopovers on a one-way trip, and the limit is 0
           Broken:      max_overland_gaps: 2 overland gaps between cities, and the limit is 1
@@ -88,7 +88,7 @@ test "a trip that can't be placed or timed exits with 2" with scenarios {
     expect check("JFK BA 01MAR27 ZZZ") == refusal("ZZZ isn't in the airports file")
     expect check("JFK BA 01MAR27 xLHR BA 02MAR27 CDG") == refusal(
       "can't tell whether the stop at LHR is a connection: "
-        + "give the times of the flights before and after it, as in 1830-0630+1"
+        + "give the landing date or the times of the flights beside it, as in 01MAR27+1 or 1830-0630+1"
     )
   })
 }
@@ -289,6 +289,26 @@ test "a stay is measured from a long flight's latest landing" with scenarios {
         Connections: 0
         Flagged:     SYD is marked x, but is too long for a connection (at least 1d 7h 11m)
         Broken:      max_one_way_stopovers: 1 stopover on a one-way trip, and the limit is 0
+        Result:      not valid for Example Miles, 1 rule broken
+
+        """,
+    }
+  })
+}
+
+test "+0 says that a long flight lands on the date that it leaves" with scenarios {
+  with_tool(() => {
+    expect check("JFK AA 01MAR27 BOS BA 03MAR27+0 LHR BA 05MAR27 JFK") == CommandResult {
+      exit_code: 1,
+      stdout: """
+        Routing:     JFK AA 01MAR27 BOS BA 03MAR27+0 LHR BA 05MAR27 JFK
+        Journey:     round trip from New York to London
+        Turnaround:  LHR (at least 1d 1m)
+        Segments:    3 flown
+        Overland:    0
+        Stopovers:   1: BOS (at least 1d 1m)
+        Connections: 0
+        Broken:      no_home_zone_stopovers: the stopover at BOS is in North America
         Result:      not valid for Example Miles, 1 rule broken
 
         """,

@@ -49,7 +49,7 @@ pub fn UnclearStop.message(self) -> Text {
   reason = if @has_times {
     "the clocks go back, so a time beside it happens twice"
   } else {
-    "give the times of the flights before and after it, as in 1830-0630+1"
+    "give the landing date or the times of the flights beside it, as in 01MAR27+1 or 1830-0630+1"
   }
 
   "can't tell whether the stop at {@airport} is a connection: {reason}"
@@ -65,6 +65,10 @@ fn kind_of(length: Length, max_connection: Duration) -> StopKind? {
 // The traveler may land at the one moment, and leave again at the other.
 spec fn is_possible(landing: Moment, takeoff: Moment, arrival: Window, departure: Window) -> Bool {
   arrival.includes(landing) and departure.includes(takeoff) and landing <= takeoff
+}
+
+spec fn can_follow(arrival: Window, departure: Window) -> Bool {
+  arrival.earliest <= arrival.latest and departure.reaches(arrival.earliest)
 }
 
 // Some possible stop is this long, and none is shorter.
@@ -110,11 +114,11 @@ spec fn is_stop_between(stop: Stop, before: Leg, after: Leg, max_connection: Dur
 
 // The windows may overlap, and nobody leaves before landing.
 fn shortest_stop(arrival: Window, departure: Window) -> Duration {
-  proved require arrival.earliest <= departure.latest
+  proved require can_follow(arrival, departure)
   claim is_shortest(result, arrival, departure)
 
   takeoff = departure.first_from(arrival.earliest)
-  if arrival.is_whole_day { return takeoff - min(arrival.latest, takeoff) }
+  if arrival.is_span { return takeoff - min(arrival.latest, takeoff) }
 
   // A time that the clocks repeat gives two landings, and the second may be too late.
   after_first = takeoff - arrival.earliest
@@ -123,7 +127,7 @@ fn shortest_stop(arrival: Window, departure: Window) -> Duration {
 }
 
 fn stop_between(before: Leg, after: Leg, max_connection: Duration) -> Stop {
-  proved require before.arrival.earliest <= after.departure.latest
+  proved require can_follow(before.arrival, after.departure)
   claim fails == is_unclear(before, after, max_connection)
   claim if succeeds { is_stop_between(result, before, after, max_connection) }
 

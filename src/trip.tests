@@ -43,9 +43,10 @@ test "dates alone settle a stop only if any times would" {
   expect only_stop("JFK BA 01MAR27+1 xLHR BA 02MAR27 CDG", 4h) fails UnclearStop { .. }
 }
 
-// To reach London on the 5th, this would leave within 22 hours.
+// To reach London on the 5th, the first of these would leave within 22 hours.
 test "the date on which the next flight lands never makes a stop a connection" {
-  expect only_stop("JFK AA 04MAR27 0800-1100 xLAX BA 05MAR27+0 LHR") fails UnclearStop { .. }
+  onward = each("BA 05MAR27+0 LHR", "QF 05MAR27 SYD")
+  expect only_stop("JFK AA 04MAR27 0800-1100 xLAX {onward}") fails UnclearStop { .. }
 }
 
 test "one date may be more than 24 hours" {
