@@ -333,3 +333,25 @@ test "a connection is measured from a flight's earliest landing" with scenarios 
     }
   })
 }
+
+test "a trip to nowhere is refused, whatever else is wrong with its timing" with scenarios {
+  (typed, more) = each(
+    ("JFK AA 01MAR27 EWR", ""),
+    ("JFK AA 01MAR27 EWR // LGA AA 09MAR27 JFK", ""),
+    ("JFK AA 01MAR27 xEWR AA 02MAR27 LGA", ""),
+    (
+      "JFK AA 01MAR27 1000-0900 EWR",
+      ", and JFK-EWR lands before it leaves: if it lands on a later date, add +1 or +2",
+    ),
+  )
+  with_tool(() => {
+    expect check(typed) == refusal("the trip never leaves New York{more}")
+  })
+}
+
+test "a flight within a city is a segment of a trip that goes somewhere" with scenarios {
+  path = each("JFK EWR LHR", "LHR JFK EWR", "JFK EWR//BOS LGA", "JFK EWR//LHR LGW")
+  with_tool(() => {
+    expect check(samples.routing_for(path)).stdout.contains("Segments:    2 flown\n")
+  })
+}
