@@ -227,6 +227,12 @@ fn locate(flight: Flight, world: Airports) -> Leg {
   Leg { flight, origin, destination, departure, arrival }
 }
 
+pub spec fn are_all_in(city: Str, flights: [Flight], world: Airports) -> Bool {
+  every flight in flights {
+    world.city_of(flight.origin)?.name == city and world.city_of(flight.destination)?.name == city
+  }
+}
+
 // When a flight really leaves and lands.
 pub data Passage { takeoff: Moment, landing: Moment }
 

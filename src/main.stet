@@ -75,6 +75,7 @@ fn judge(flights: [routing.Flight], world: airports.Airports, award: rules.Rules
   require not flights.is_empty()
   claim succeeds
     == (legs.of(flights, world) returns flown
+      and not legs.are_all_in(flown[0].origin.name, flights, world)
       and Trip(flown, 1h * award.max_connection_hours) returns _)
   claim if succeeds {
     route = Trip(legs.of(flights, world), 1h * award.max_connection_hours)
