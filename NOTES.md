@@ -11,8 +11,6 @@
 - **Is the turnaround one of the "longer stops"?** It's shown apart, and uses up no stopover.
 - **Does any overland gap make a trip open-ended?** Only one at the turnaround does. The rules can
   limit the others.
-- **What is a lone flight between two airports of one city?** It ends where it began, so it's a
-  round trip, with no turnaround. A program may prefer to have it refused, as JFK to JFK is.
 
 ## Rules that must always hold
 1. Travel overland is never counted as a flown segment.
@@ -40,6 +38,7 @@
 - A routing is refused if it has an unknown airport, or a time that the clocks skip.
 - An impossible routing's message names the first flight or gap that can't fit. A flight is said to
   land before it leaves only if its own dates and times say so. Otherwise it's too quick.
+- A routing that never leaves one city, and is impossible too, is refused for both in one message.
 - A time that the clocks repeat may mean either moment, and the routing is refused if that decides
   a stop's kind. On that 25-hour day, a stop within one date needs times under a 24-hour limit.
 - Time zone rules are built into the program, so it needs rebuilding when a country changes its own.

@@ -149,7 +149,7 @@ pub fn classify(route: Trip) -> Journey {
   turnaround = find_turnaround(route)
   stopovers = find_stopovers(route, turnaround)
   at = turnaround else {
-    // A lone flight between two airports of one city comes home with no stop to turn at.
+    // Only a lone flight within a city comes home with no stop to turn at. The command refuses it.
     kind: Kind = if ends_at_home(route) { :round_trip } else { :one_way }
     return Journey { kind, turnaround, stopovers, jaws: [] }
   }

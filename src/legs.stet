@@ -233,6 +233,20 @@ pub spec fn are_all_in(city: Str, flights: [Flight], world: Airports) -> Bool {
   }
 }
 
+// Returns the city that has every one of a routing's airports, if one does.
+pub fn only_city(flights: [Flight], world: Airports) -> Text? {
+  require not flights.is_empty()
+  claim every city: Text { (result == city) == are_all_in(city, flights, world) }
+
+  home = (try world.city_of(flights[0].origin)).name
+  for flight in flights {
+    if world.city_of(flight.origin)?.name != home { return none }
+    if world.city_of(flight.destination)?.name != home { return none }
+  }
+
+  home
+}
+
 // When a flight really leaves and lands.
 pub data Passage { takeoff: Moment, landing: Moment }
 

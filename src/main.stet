@@ -40,7 +40,7 @@ fn read_rules(file: cli.File, world: airports.Airports) -> rules.Rules {
   rules.parse(text, world) catch e { fail BadInput { message: "{file.text()}: {e.message()}" } }
 }
 
-fn read_routing(words: [Text]) -> List<routing.Flight> {
+fn read_routing(words: [Text], world: airports.Airports) -> List<routing.Flight> {
   text = if words.is_empty() {
     bytes = io.read_stdin() catch e { fail BadInput { message: "{e}" } }
     bytes.into_text() else fail BadInput { message: "the routing isn't UTF-8 text" }
@@ -48,7 +48,14 @@ fn read_routing(words: [Text]) -> List<routing.Flight> {
     words.join(" ")
   }
 
-  routing.parse(text.trim_prefix("\u{feff}")) catch e { fail BadInput { message: e.message() } }
+  routing.parse(text.trim_prefix("\u{feff}")) catch e {
+    // This may be a whole trip to nowhere, whose refusal has to name its city.
+    if e is :flight_to_itself(airport) and world.city_of(airport) is some(city) {
+      fail BadInput { message: "{e.message()}: it never leaves {city.name}" }
+    }
+
+    fail BadInput { message: e.message() }
+  }
 }
 
 data Outcome { lines: List<report.Line>, exit_code: u8 }
@@ -84,7 +91,13 @@ fn judge(flights: [routing.Flight], world: airports.Airports, award: rules.Rules
         == report.Line { label: :routing, value: routing.format(route.standard_flights()) }
   }
 
-  flown = legs.of(flights, world) catch e { fail BadInput { message: e.message() } }
+  // A trip to nowhere may be impossible as well, and then the agent is told both.
+  nowhere = legs.only_city(flights, world).map(city => "the trip never leaves {city}")
+  flown = legs.of(flights, world) catch e {
+    fail BadInput { message: nowhere.map(first => "{first}, and {e.message()}") else e.message() }
+  }
+
+  if nowhere is some(message) { fail BadInput { message } }
   route = Trip(flown, award.max_connection()) catch e { fail BadInput { message: e.message() } }
 
   found = journey.classify(route)
@@ -104,7 +117,7 @@ fn run(options: Options) -> u8 {
 
   world = read_airports(options.airports_file)
   award = read_rules(options.rules_file, world)
-  outcome = judge(read_routing(options.words), world, award)
+  outcome = judge(read_routing(options.words, world), world, award)
   io.write_stdout(report.format(outcome.lines))
   outcome.exit_code
 }

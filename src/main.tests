@@ -150,7 +150,7 @@ test "the printed routing gives the same report, with nothing left to flag" with
   typed = each(
     "jfk ba178 1mar27 18:30-06:30+1 lhr ba304 2027-03-02 0845-1100 cdg//x/fco lh 9mar2027 ewr",
     "hnd jl 2mar27 0030-1230-1 hnl//hnl aa 1mar27 1500-2230 x lax qf 5mar27+2 syd",
-    "jfk aa 1mar2127 ewr",
+    "jfk aa 1mar2127 bos",
   )
   with_tool(() => {
     first = check(typed)
@@ -165,7 +165,8 @@ test "each refusal of a routing names what's wrong" with scenarios {
   (typed, message) = each(
     ("JFK BA 01MAR27 xLHR", "LHR is marked x, but isn't between two flights"),
     ("JFK BA 01MAR27 LHR // CDG", "an overland gap has to be between two flights"),
-    ("JFK BA 01MAR27 JFK", "a flight can't go from JFK to JFK"),
+    ("JFK BA 01MAR27 JFK", "a flight can't go from JFK to JFK: it never leaves New York"),
+    ("ZZZ BA 01MAR27 ZZZ", "a flight can't go from ZZZ to ZZZ"),
     ("JFK BA 27MAR27 1300-0130+1 LHR", "the clocks at LHR skip that time on 28MAR27"),
     ("JFK BA 31DEC9999 LHR", "a date is too close to the end of the calendar"),
     (
@@ -217,7 +218,6 @@ test "the journey names the cities at the ends of each direction" with scenarios
   (path, expected) = each(
     ("JFK LHR BOS", "open jaw from New York to London, back from London to Boston"),
     ("JFK LHR//CDG BOS", "open jaw from New York to London, back from Paris to Boston"),
-    ("JFK EWR", "round trip from New York to New York"),
   )
   with_tool(() => {
     expect check(samples.routing_for(path)).stdout.lines()[1] == "Journey:     {expected}"

@@ -43,7 +43,7 @@ pub proof fn another_airport_changes_nothing(
   }
 }
 
-// If one routing can be placed and timed, then the other isn't refused.
+// If one routing goes somewhere, and can be placed and timed, then the other isn't refused.
 pub proof fn another_airport_is_not_refused(
   typed: [Flight],
   swapped: [Flight],
@@ -52,6 +52,10 @@ pub proof fn another_airport_is_not_refused(
 ) {
   require not typed.is_empty() and fly_between_same_cities(typed, swapped, world)
   claim if legs.of(typed, world) returns _ and legs.of(swapped, world) fails _ { false }
+  claim every city: Text {
+    legs.are_all_in(city, typed, world) == legs.are_all_in(city, swapped, world)
+  }
+
   claim if legs.of(typed, world) returns flown
       and Trip(flown, max_connection) returns _
       and legs.of(swapped, world) returns other_flown
