@@ -355,3 +355,48 @@ test "a flight within a city is a segment of a trip that goes somewhere" with sc
     expect check(samples.routing_for(path)).stdout.contains("Segments:    2 flown\n")
   })
 }
+
+test "a rule that's listed twice adds no line, but a second stop does" with scenarios {
+  with_tool(() => {
+    write_file(
+      "rules.json",
+      """
+        \{
+          "program": "Example Miles",
+          "max_connection_hours": 24,
+          "no_stopover_zones": ["Hawaii", "Hawaii"],
+          "forbidden_transits": [
+            \{"between": ["North America", "Asia"], "via": ["Hawaii", "Hawaii"]},
+            \{"between": ["Asia", "North America"], "via": ["Hawaii"]}
+          ],
+          "blackouts": [
+            \{"from": "2027-03-01", "to": "2027-03-02"},
+            \{"from": "2027-03-01", "to": "2027-03-02"}
+          ]
+        }
+        """,
+    )
+    expect check(
+      "LAX AA 01MAR27 0800-1200 HNL JL 06MAR27 1200-1600+1 NRT JL 16MAR27 2000-0800 HNL AA 21MAR27 0800-1530 LAX"
+    )
+      == CommandResult {
+        exit_code: 1,
+        stdout: """
+          Routing:     LAX AA 01MAR27 0800-1200 HNL JL 06MAR27 1200-1600+1 NRT JL 16MAR27 2000-0800 HNL AA 21MAR27 0800-1530 LAX
+          Journey:     round trip from Los Angeles to Tokyo
+          Turnaround:  NRT (9d 4h)
+          Segments:    4 flown
+          Overland:    0
+          Stopovers:   2: HNL (5d), HNL (5d)
+          Connections: 0
+          Broken:      no_stopover_zones: the stopover at HNL is in Hawaii
+          Broken:      no_stopover_zones: the stopover at HNL is in Hawaii
+          Broken:      forbidden_transits: the outbound from North America to Asia passes through Hawaii at HNL
+          Broken:      forbidden_transits: the return from Asia to North America passes through Hawaii at HNL
+          Broken:      blackouts: LAX-HNL leaves on 01MAR27, in the blackout from 01MAR27 to 02MAR27
+          Result:      not valid for Example Miles, 3 rules broken
+
+          """,
+      }
+  })
+}
