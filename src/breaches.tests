@@ -114,3 +114,50 @@ test "a trip's days run from its first departure to its last" {
   expect reasons("max_trip_days", "4", "JFK LHR JFK")
     == ["5 days from the first departure to the last, and the limit is 4"]
 }
+
+table Zone | title: Str {
+  america  | "North America"
+  europe   | "Europe"
+  gulf     | "Middle East"
+  asia     | "Asia"
+}
+
+// An entry in one of the rules file's lists. A blackout's dates are in April.
+type Entry = no_stopover(Zone) | transit(Zone, Zone, List<Zone>) | blackout(from: Day, days: Day)
+type Day = Int where 1 <= it <= 6
+
+fn rules_with(entries: [Entry]) -> Rules {
+  var award = Rules { program: "P", max_connection_hours: 24 }
+  for entry in entries {
+    match entry {
+      :no_stopover(zone) => award.no_stopover_zones.push(zone.title)
+      :transit(one, other, via) => award.forbidden_transits.push(Transit {
+        between: (one.title, other.title),
+        via: via.map(zone => copy zone.title),
+      })
+      :blackout(day, days) => {
+        from = time.Date { year: 2027, month: 4, day }
+        award.blackouts.push(Blackout { from, to: time.Date { ..from, day: day + days } })
+      }
+    }
+  }
+
+  award
+}
+
+// No two of this trip's stops or flights read the same, so no two of its lines should.
+test "each fault has one line, where it's first forbidden" (entries: List<Entry>) {
+  route = trip_of(routing_for("JFK LHR CDG//DXB SIN DOH FRA BOS JFK"))
+  found = journey.classify(route)
+  for rule in Rule.all {
+    var expected = List<Text>()
+    for entry in entries {
+      for reason in reasons_against(rule, rules_with([entry]), route, found) {
+        expected.push_unique(reason)
+      }
+    }
+
+    expected.sort_by(reason => reason.starts_with("the return"))
+    expect reasons_against(rule, rules_with(entries), route, found) == expected
+  }
+}
