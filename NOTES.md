@@ -45,4 +45,5 @@
 - The airports file is refused if it lists an airport or a city twice, or spells a zone two ways.
   Case, extra spaces and invisible characters don't make a different name. Two cities with one name
   need telling apart, as in "Portland OR".
+- A blackout is a repeat only if both its dates are the same. Two that overlap each get their line.
 - The rules file is refused if it has an unknown key, or a zone that no airport is in.

@@ -27,6 +27,15 @@ pub type Rule =
 // A broken rule, with a reason for each place where the trip breaks it.
 pub data Breach { rule: Rule, reasons: List<Text> }
 
+// Keeps the first of each. It's the rules that are thinned and not the reasons, since two stops can
+// read the same.
+fn without_repeats<T: Key + Copy>(items: [T]) -> List<T> {
+  claim every item in items { result.has(item) }
+  claim every item in result { items.has(item) }
+
+  Set.of(items).keys()
+}
+
 fn over_limit(count: Int, limit: Limit?, noun: Str, qualifier: Str = "") -> List<Text> {
   if limit is some(most) and count > most {
     return ["{count.with_noun(noun, "{noun}s")}{qualifier}, and the limit is {most}"]
@@ -90,9 +99,14 @@ fn forbidden_passages(transits: [Transit], direction: Direction) -> List<Text> {
   claim result.is_empty()
     == not is_forbidden(transits, direction.from.zone, direction.to.zone, direction.stops)
 
-  transits
-    .filter(transit => applies(transit, direction))
-    .flat_map(transit => transit.via.flat_map(zone => passes_through(zone, direction)))
+  zones = transits.filter(transit => applies(transit, direction)).flat_map(transit => transit.via)
+  prove every transit in transits {
+    if applies(transit, direction) {
+      every zone in transit.via { zones.has(zone) }
+    }
+  }
+
+  without_repeats(zones).flat_map(zone => passes_through(zone, direction))
 }
 
 fn wrong_transits(award: Rules, route: Trip, found: Journey) -> List<Text> {
@@ -167,10 +181,12 @@ fn reasons_against(rule: Rule, award: Rules, route: Trip, found: Journey) -> Lis
     } else {
       []
     }
-    :no_stopover_zones => award.no_stopover_zones.flat_map(zone => stopovers_in(zone, route, found))
+    :no_stopover_zones =>
+      without_repeats(award.no_stopover_zones).flat_map(zone => stopovers_in(zone, route, found))
     :forbidden_transits => wrong_transits(award, route, found)
     :carriers => other_carriers(award, route)
-    :blackouts => award.blackouts.flat_map(blackout => flights_during(blackout, route))
+    :blackouts =>
+      without_repeats(award.blackouts).flat_map(blackout => flights_during(blackout, route))
     :max_trip_days => too_many_days(award, route)
   }
 }
