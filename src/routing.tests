@@ -8,6 +8,11 @@ test "every spelling has one standard form" {
     == "JFK BA178 01MAR27 1830-0630+1 xLHR B6 02MAR27 CDG // FCO AZ 09MAR27+1 JFK"
 }
 
+test "a flight number has no leading zeros" {
+  expect standard("JFK BA0178 01MAR27 LHR") == "JFK BA178 01MAR27 LHR"
+  expect standard("JFK BA000 01MAR27 LHR") == "JFK BA0 01MAR27 LHR"
+}
+
 test "an overland gap is no flight" {
   flights = parse("JFK BA 01MAR27 LHR // CDG AF 09MAR27 JFK")
   expect flights.map(flight => "{flight.origin}-{flight.destination}") == ["JFK-LHR", "CDG-JFK"]
