@@ -151,3 +151,11 @@ test "a routing means what it says" {
     expect parse("JFK BA 28{month}99 LHR")[0].schedule.date == time.Date.of(2099, at + 1, 28)
   }
 }
+
+// A number may be too long for any integer, and a carrier's own code may have a zero.
+test "a flight has one spelling, however it's padded" (zeros: u8, number: u64, is_huge: Bool) {
+  carrier = each("BA", "B0", "0B")
+  digits = if is_huge { "1{number.zero_pad(30)}" } else { "{number}" }
+  expect standard("JFK {carrier}{"0".repeat(zeros)}{digits} 01MAR27 LHR")
+    == "JFK {carrier}{digits} 01MAR27 LHR"
+}
