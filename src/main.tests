@@ -298,18 +298,17 @@ test "a stay is measured from a long flight's latest landing" with scenarios {
 
 test "+0 says that a long flight lands on the date that it leaves" with scenarios {
   with_tool(() => {
-    expect check("JFK AA 01MAR27 BOS BA 03MAR27+0 LHR BA 05MAR27 JFK") == CommandResult {
-      exit_code: 1,
+    write_file("rules.json", `{"program": "Example Miles", "max_connection_hours": 24}`)
+    expect check("JFK AA 01MAR27 BOS BA0212 03MAR27+0 LHR BA 05MAR27 JFK") == CommandResult {
       stdout: """
-        Routing:     JFK AA 01MAR27 BOS BA 03MAR27+0 LHR BA 05MAR27 JFK
+        Routing:     JFK AA 01MAR27 BOS BA212 03MAR27+0 LHR BA 05MAR27 JFK
         Journey:     round trip from New York to London
         Turnaround:  LHR (at least 1d 1m)
         Segments:    3 flown
         Overland:    0
         Stopovers:   1: BOS (at least 1d 1m)
         Connections: 0
-        Broken:      no_home_zone_stopovers: the stopover at BOS is in North America
-        Result:      not valid for Example Miles, 1 rule broken
+        Result:      valid for Example Miles
 
         """,
     }

@@ -91,14 +91,15 @@ fn Words.airport(edit self) -> (AirportCode, Bool) {
   (airport, has_separate_x or code != word)
 }
 
-// Returns a carrier and its flight number, which may be empty.
+// Returns a carrier and its flight number, which may be empty, and has no leading zeros.
 fn Words.carrier(edit self) -> (CarrierCode, Text) {
   word = @next(:carrier)
   code = word.first_bytes(2)
   number = word[code.size..]
   carrier = CarrierCode.of(code) else fail SyntaxError.unexpected(:carrier, word)
   if not number.bytes.all(b => b.is_digit()) { fail SyntaxError.unexpected(:carrier, word) }
-  (carrier, number)
+  first_kept = number.bytes.find_where(b => b != '0') else max(number.size - 1, 0)
+  (carrier, number[first_kept..])
 }
 
 fn Words.schedule(edit self) -> Schedule {

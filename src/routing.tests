@@ -131,7 +131,7 @@ test "a routing means what it says" {
       origin: "JFK",
       destination: "LHR",
       carrier: "BA",
-      number: "0178",
+      number: "178",
       schedule: Schedule {
         date: time.Date { year: 2027, month: 3, day: 2 },
         times: Times { departure: clock(18 * 60 + 35), arrival: clock(6 * 60 + 10) },
