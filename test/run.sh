@@ -32,3 +32,8 @@ expect_text err 'expected a carrier'
 
 expect_exit 0 "$PROGRAM" --help
 expect_text out usage
+
+if [ -w /dev/full ]; then
+  to_full_disk() { "$@" > /dev/full; }
+  expect_exit 3 to_full_disk "$PROGRAM" --help
+fi
