@@ -103,9 +103,16 @@ test "a bad file is named" with scenarios {
   })
 }
 
-test "a report that can't be written exits with 3" with scenarios {
+test "whatever is printed, losing it exits with 3" with scenarios {
+  arguments = each(
+    "--help",
+    "-h",
+    "-a airports.csv JFK --help",
+    "-a airports.csv -r rules.json JFK BA 01MAR27 LHR",
+    "-a airports.csv -r rules.json JFK LH 01MAR27 FRA",
+  )
   with_tool(() => {
-    process = start_command("-a airports.csv -r rules.json JFK BA 01MAR27 LHR")
+    process = start_command(arguments)
     process.close_output()
     expect process.wait_for_exit(1m) == 3
   })
