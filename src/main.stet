@@ -126,6 +126,15 @@ fn report_error(exit_code: u8, message: Str) -> u8 {
   io.report(exit_code, "award-route: {system.unquoted_line(message)}")
 }
 
+// The library would print this itself, but with its own exit codes if the output was lost.
+fn print_help(help: [LogLine]) -> u8 {
+  io.write_stdout(help.map(line => "{line}\n").join("")) catch e {
+    return report_error(3, "the help is incomplete: {e}")
+  }
+
+  0
+}
+
 fn main() -> u8 {
   // Once the options are read, exiting with 0 or 1 means that the whole report was printed.
   claim if result <= 1 {
@@ -136,7 +145,10 @@ fn main() -> u8 {
 
   claim if run failed _ { result == 2 or result == 3 }
 
-  options = cli.read<Options>("award-route") catch e { return cli.report(e) }
+  options = cli.read<Options>("award-route", prints_help: false) catch e {
+    return if e.reason is :help { print_help(e.help) } else { cli.report(e) }
+  }
+
   run(options) catch e {
     match e {
       BadInput(problem) => report_error(2, problem.message)
