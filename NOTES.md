@@ -23,6 +23,7 @@
 8. A routing is refused as impossible exactly when no timetable fits it.
 9. If my flights keep within README.md's limits, every "at least" and "at most" is true of my stop,
    and a right x is never flagged, even when I write only dates.
+10. Checking the standard routing gives the same report, without the flags.
 
 ## Other rules
 - A two-digit year is in the 2000s. A date with no year is refused.

@@ -1,4 +1,5 @@
 // These tests run the real main on a simulated machine.
+import time
 import server/scenarios { CommandResult, run_command, start_command, write_file }
 import ./samples
 
@@ -405,4 +406,52 @@ test "a rule that's listed twice adds no line, but a second stop does" with scen
           """,
       }
   })
+}
+
+type Airport = jfk | ewr | bos | lhr | cdg | syd | hnl
+type DaysLater = Int where 0 <= it <= 5
+
+table Ending | text: Str {
+  date_only  | ""
+  plus_zero  | "+0"
+  minus_zero | "-0"
+  plus_one   | "+1"
+  plus_two   | "+2"
+  times      | " 0030-2330-0"
+  overnight  | " 18:30-20:30+1"
+}
+
+data Hop {
+  is_marked: Bool,
+  overland_to: Airport?,
+  number: u8?,
+  days_later: DaysLater,
+  ending: Ending,
+  destination: Airport,
+}
+
+fn jotted(hops: [Hop]) -> Text {
+  var text = "", here = "lax", date = time.Date { year: 2027, month: 3, day: 10 }
+  for at, hop in hops {
+    text.add(if at > 0 and hop.is_marked { " x{here}" } else { " {here}" })
+    if at > 0 and hop.overland_to is some(airport) { text.add("//{airport.name}") }
+    date = date.plus_days(hop.days_later) else panic("it's far from the calendar's end")
+    text.add(" ba{hop.number.map(number => number.zero_pad(4)) else ""} {date}{hop.ending.text}")
+    here = hop.destination.name
+  }
+
+  "{text} {here}"
+}
+
+// A hop that gets the routing refused is passed over, so that long routings are checked too.
+test "any standard routing gives the same report, without the flags" (drawn: List<Hop>) {
+  world = samples.world()
+  award = rules.parse(rules_file.utf8_lossy(), world)
+  var hops = List<Hop>()
+  for hop in drawn {
+    first = judge(routing.parse(jotted(hops + [hop])), world, award) catch _ { continue }
+    hops.push(hop)
+    expect judge(routing.parse(first.lines[0].value), world, award)
+      == Outcome { ..first, lines: first.lines.filter(line => line.label != :flagged) }
+  }
 }
