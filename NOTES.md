@@ -1,16 +1,7 @@
 # Notes
 
 ## Open questions about the spec
-- **Are "airport zones" award zones or time zones?** The airports file gives both, since the rules
-  need the first and a stop's actual length needs the second.
-- **How is the turnaround found?** The spec doesn't say. It's taken to be the farthest stay, so the
-  airports file also gives each city's position. A program may prefer the longest stay.
-- **Can a trip that ends elsewhere turn at a connection?** It can't. So `JFK`, `xLHR`, `BOS` is one
-  way from New York to Boston, where `JFK`, `xLHR`, `JFK` is a round trip to London.
-- **Is a missing x a contradicting mark?** It's flagged as one. No flag counts as a broken rule.
-- **Is the turnaround one of the "longer stops"?** It's shown apart, and uses up no stopover.
-- **Does any overland gap make a trip open-ended?** Only one at the turnaround does. The rules can
-  limit the others.
+None.
 
 ## Rules that must always hold
 1. Travel overland is never counted as a flown segment.
@@ -26,6 +17,12 @@
 10. Checking the standard routing gives the same report, without the flags.
 
 ## Other rules
+- The spec's "airport zones" are both award zones and time zones, so the airports file gives both.
+- The turnaround is the farthest stay, not the longest. It's shown apart, and uses up no stopover.
+- A trip that ends elsewhere can't turn at a connection. So `JFK`, `xLHR`, `BOS` is one way from New
+  York to Boston, where `JFK`, `xLHR`, `JFK` is a round trip to London.
+- A missing x is flagged as a contradicting mark. No flag counts as a broken rule.
+- Only a gap at the turnaround makes a trip open-ended. The rules can limit the others.
 - A two-digit year is in the 2000s. A date with no year is refused.
 - An x on the first or last airport, a gap that isn't between two flights, and a flight from an
   airport to itself are refused. A gap from an airport to itself is dropped.
