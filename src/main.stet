@@ -83,7 +83,7 @@ fn judge(flights: [routing.Flight], world: airports.Airports, award: rules.Rules
   claim succeeds
     == (legs.of(flights, world) returns flown
       and not legs.are_all_in(flown[0].origin.name, flights, world)
-      and Trip(flown, 1h * award.max_connection_hours) returns _)
+      and Trip(flown, 1h * award.max_connection_hours).unsettled_stops().is_empty())
   claim if succeeds {
     route = Trip(legs.of(flights, world), 1h * award.max_connection_hours)
     is_outcome_for(result, award, route, journey.classify(route))
@@ -98,7 +98,11 @@ fn judge(flights: [routing.Flight], world: airports.Airports, award: rules.Rules
   }
 
   if nowhere is some(message) { fail BadInput { message } }
-  route = Trip(flown, award.max_connection()) catch e { fail BadInput { message: e.message() } }
+  route = Trip(flown, award.max_connection())
+  if route.unsettled_stops() is [at, ..] {
+    airport = route.stops[at].arrival_airport
+    fail BadInput { message: "can't tell whether the stop at {airport} is a connection" }
+  }
 
   found = journey.classify(route)
   broken = breaches.find(award, route, found)

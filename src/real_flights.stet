@@ -59,7 +59,8 @@ pub proof fn real_trip_is_not_impossible(passages: [Passage], flights: [Flight],
   }
 }
 
-// Each stop's bounds hold its real length, and its mark is flagged just if that length belies it.
+// Each stop's bounds hold its real length. If it's settled, its mark is flagged just if that length
+// belies it, and otherwise it isn't flagged.
 pub proof fn real_stops_are_told_truly(
   passages: [Passage],
   flights: [Flight],
@@ -71,8 +72,12 @@ pub proof fn real_stops_are_told_truly(
     every at, stop in route.stops {
       length = passages[at + 1].takeoff - passages[at].landing
       stop.length.shortest <= length <= stop.length.longest
-        and (stop.kind == :connection) == (length <= max_connection)
-        and stop.contradicts_mark() == (flights[at + 1].follows_x != (length <= max_connection))
+        and if stop.kind == :unsettled {
+          not stop.contradicts_mark()
+        } else {
+          (stop.kind == :connection) == (length <= max_connection)
+            and stop.contradicts_mark() == (flights[at + 1].follows_x != (length <= max_connection))
+        }
     }
   }
 

@@ -30,28 +30,35 @@ fn format_duration(length: Duration) -> Text {
   if shown.is_empty() { "0m" } else { shown.join(" ") }
 }
 
-// If the length isn't exact, this gives the bound that settled what kind of stop it is.
+// If the length isn't exact, this gives the bound that settled the stop's kind, or else both.
 fn format_length(stop: Stop) -> Text {
   length = stop.length
   if length.shortest == length.longest { return format_duration(length.longest) }
   match stop.kind {
     :connection => "at most {format_duration(length.longest)}"
     :stay => "at least {format_duration(length.shortest)}"
+    :unsettled => "{format_duration(length.shortest)} to {format_duration(length.longest)}"
   }
+}
+
+fn name_stop(stop: Stop) -> Text {
+  if stop.kind != :unsettled { return stop.place() }
+  "{stop.place()} until {routing.format_date(stop.departure_date)}"
 }
 
 fn describe_stop(stop: Stop) -> Text {
   claim result.starts_with(stop.arrival_airport)
 
-  "{stop.place()} ({format_length(stop)})"
+  "{name_stop(stop)} ({format_length(stop)})"
 }
 
 fn describe_mark(stop: Stop) -> Text {
   claim result.starts_with(stop.arrival_airport)
 
-  match stop.kind {
-    :connection => "{stop.place()} has no x, but is a connection ({format_length(stop)})"
-    :stay => "{stop.place()} is marked x, but is too long for a connection ({format_length(stop)})"
+  if stop.is_marked {
+    "{stop.place()} is marked x, but is too long for a connection ({format_length(stop)})"
+  } else {
+    "{stop.place()} has no x, but is a connection ({format_length(stop)})"
   }
 }
 
@@ -134,7 +141,7 @@ fn summary(route: Trip, found: Journey) -> List<Line> {
 // Each wrong mark has a line that begins with its airport, in order, and there are no other flags.
 pub spec fn flags_wrong_marks(lines: [Line], route: Trip) -> Bool {
   flags = lines.filter(line => line.label == :flagged)
-  wrong = route.stops.filter(stop => stop.is_marked != (stop.kind == :connection))
+  wrong = route.stops.filter(stop => stop.kind == if stop.is_marked { :stay } else { :connection })
   flags.size == wrong.size
     and every at, flag in flags { flag.value.starts_with(wrong[at].arrival_airport) }
 }

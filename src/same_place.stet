@@ -43,7 +43,8 @@ pub proof fn another_airport_changes_nothing(
   }
 }
 
-// If one routing goes somewhere, and can be placed and timed, then the other isn't refused.
+// If one routing goes somewhere, and can be placed and timed, then so can the other, and it has the
+// same unsettled stops. So it isn't refused either.
 pub proof fn another_airport_is_not_refused(
   typed: [Flight],
   swapped: [Flight],
@@ -57,10 +58,10 @@ pub proof fn another_airport_is_not_refused(
   }
 
   claim if legs.of(typed, world) returns flown
-      and Trip(flown, max_connection) returns _
+      and Trip(flown, max_connection) returns route
       and legs.of(swapped, world) returns other_flown
-      and Trip(other_flown, max_connection) fails _ {
-    false
+      and Trip(other_flown, max_connection) returns other_route {
+    route.stops.map(stop => stop.kind) == other_route.stops.map(stop => stop.kind)
   }
 
   legs_are_alike(typed, swapped, world)

@@ -1,4 +1,5 @@
 // A trip's flights, and the stops between them.
+import time
 import ./airports { City }
 import ./legs { Leg, Window }
 import ./routing
@@ -6,8 +7,9 @@ import ./routing
 // How long a stop lasts. The two differ if a flight beside it has no times.
 pub data Length { shortest: Duration, longest: Duration } where shortest <= longest
 
-// A stay is a stop that's too long to be a connection. It's the turnaround or else a stopover.
-pub type StopKind = connection | stay
+// A stay is a stop that's too long to be a connection. It's the turnaround or else a stopover. An
+// unsettled stop may be on either side of the limit.
+pub type StopKind = connection | stay | unsettled
 
 // The time between two flights, which includes any travel overland.
 pub data Stop {
@@ -15,6 +17,7 @@ pub data Stop {
   arrival_city: City,
   departure_airport: Text,
   departure_city: City,
+  departure_date: time.Date,
   length: Length,
   kind: StopKind,
   is_marked: Bool,
@@ -35,31 +38,26 @@ pub fn Stop.place(self) -> Text {
 pub fn Stop.contradicts_mark(self) -> Bool {
   claim result == ((@is_marked and @kind == :stay) or (not @is_marked and @kind == :connection))
 
-  @is_marked != (@kind == :connection)
+  @is_marked != @has_standard_mark()
+}
+
+// An unsettled stop keeps the mark that was written, since nothing shows that it's wrong.
+fn Stop.has_standard_mark(self) -> Bool {
+  match @kind {
+    :connection => true
+    :stay => false
+    :unsettled => @is_marked
+  }
 }
 
 // stops[i] is between legs[i] and legs[i + 1].
 pub type Trip { pub readonly legs: List<Leg>, pub readonly stops: List<Stop> }
   claim @legs.size == @stops.size + 1
 
-// A stop that may be on either side of the limit.
-pub data UnclearStop { airport: Text, has_times: Bool }
-
-pub fn UnclearStop.message(self) -> Text {
-  reason = if @has_times {
-    "the clocks go back, so a time beside it happens twice"
-  } else {
-    "give the landing date or the times of the flights beside it, as in 01MAR27+1 or 1830-0630+1"
-  }
-
-  "can't tell whether the stop at {@airport} is a connection: {reason}"
-}
-
-// Returns none if the stop may be on either side of the limit.
-fn kind_of(length: Length, max_connection: Duration) -> StopKind? {
+fn kind_of(length: Length, max_connection: Duration) -> StopKind {
   if length.longest <= max_connection { return :connection }
   if length.shortest > max_connection { return :stay }
-  none
+  :unsettled
 }
 
 // The traveler may land at the one moment, and leave again at the other.
@@ -95,19 +93,16 @@ spec fn may_stay(before: Leg, after: Leg, max_connection: Duration) -> Bool {
   }
 }
 
-spec fn is_unclear(before: Leg, after: Leg, max_connection: Duration) -> Bool {
-  may_connect(before, after, max_connection) and may_stay(before, after, max_connection)
-}
-
 // The stop's kind comes from the times alone, and the mark is only carried along.
 spec fn is_stop_between(stop: Stop, before: Leg, after: Leg, max_connection: Duration) -> Bool {
-  (stop.kind == :connection) == may_connect(before, after, max_connection)
-    and (stop.kind == :stay) == may_stay(before, after, max_connection)
+  (stop.kind != :stay) == may_connect(before, after, max_connection)
+    and (stop.kind != :connection) == may_stay(before, after, max_connection)
     and stop.is_marked == after.flight.follows_x
     and stop.arrival_airport == before.flight.destination
     and stop.departure_airport == after.flight.origin
     and identical(stop.arrival_city, before.destination)
     and identical(stop.departure_city, after.origin)
+    and stop.departure_date == after.flight.schedule.date
     and is_shortest(stop.length.shortest, before.arrival, after.departure)
     and stop.length.longest == after.departure.latest - before.arrival.earliest
 }
@@ -128,17 +123,15 @@ fn shortest_stop(arrival: Window, departure: Window) -> Duration {
 
 fn stop_between(before: Leg, after: Leg, max_connection: Duration) -> Stop {
   proved require can_follow(before.arrival, after.departure)
-  claim fails == is_unclear(before, after, max_connection)
-  claim if succeeds { is_stop_between(result, before, after, max_connection) }
+  claim is_stop_between(result, before, after, max_connection)
 
   // Whenever the flights really land and leave, the traveler isn't charged a stay for a short stop,
-  // and the "at least" or "at most" that's printed is true.
-  claim if succeeds {
-    every landing: Moment, takeoff: Moment {
-      if is_possible(landing, takeoff, before.arrival, after.departure) {
-        (result.kind == :connection) == (takeoff - landing <= max_connection)
-          and result.length.shortest <= takeoff - landing <= result.length.longest
-      }
+  // and the bounds that are printed are true.
+  claim every landing: Moment, takeoff: Moment {
+    if is_possible(landing, takeoff, before.arrival, after.departure) {
+      (result.kind == :unsettled
+          or (result.kind == :connection) == (takeoff - landing <= max_connection))
+        and result.length.shortest <= takeoff - landing <= result.length.longest
     }
   }
 
@@ -147,18 +140,14 @@ fn stop_between(before: Leg, after: Leg, max_connection: Duration) -> Stop {
     longest: after.departure.latest - before.arrival.earliest,
   }
 
-  kind = kind_of(length, max_connection) else fail UnclearStop {
-    airport: before.flight.destination,
-    has_times: before.flight.schedule.times is not none and after.flight.schedule.times is not none,
-  }
-
   Stop {
     arrival_airport: before.flight.destination,
     arrival_city: before.destination,
     departure_airport: after.flight.origin,
     departure_city: after.origin,
+    departure_date: after.flight.schedule.date,
     length,
-    kind,
+    kind: kind_of(length, max_connection),
     is_marked: after.flight.follows_x,
   }
 }
@@ -166,14 +155,9 @@ fn stop_between(before: Leg, after: Leg, max_connection: Duration) -> Stop {
 pub fn Trip.new(take flown: List<Leg>, max_connection: Duration) -> Trip {
   require not flown.is_empty()
   proved require legs.can_be_flown(flown)
-  claim fails == any at in 1..(old flown).size {
-    is_unclear((old flown)[at - 1], (old flown)[at], max_connection)
-  }
-
-  claim if succeeds {
-    identical(result.legs, old flown) and every at, stop in result.stops {
-      is_stop_between(stop, result.legs[at], result.legs[at + 1], max_connection)
-    }
+  claim identical(result.legs, old flown)
+  claim every at, stop in result.stops {
+    is_stop_between(stop, result.legs[at], result.legs[at + 1], max_connection)
   }
 
   var stops = List<Stop>()
@@ -188,17 +172,30 @@ pub fn Trip.origin(self) -> read City { @legs[0].origin }
 
 pub fn Trip.end(self) -> read City { @legs[@legs.size - 1].destination }
 
-// Returns the flights with an x at each real connection, and nowhere else.
+// Returns the positions of the unsettled stops, in order.
+pub fn Trip.unsettled_stops(self) -> List<Size> {
+  var unsettled = List<Size>()
+  for at, stop in @stops {
+    if stop.kind == :unsettled { unsettled.push(at) }
+  }
+
+  unsettled
+}
+
+// Returns the flights with an x at each real connection, and at no stay.
 pub fn Trip.standard_flights(self) -> List<routing.Flight> {
   claim result.size == @legs.size
   claim every at, flight in result {
     flight == routing.Flight { ..@legs[at].flight, follows_x: flight.follows_x }
   }
 
-  claim every at, stop in @stops { result[at + 1].follows_x == (stop.kind == :connection) }
+  claim every at, stop in @stops {
+    result[at + 1].follows_x
+      == (stop.kind == :connection or (stop.kind == :unsettled and stop.is_marked))
+  }
 
   List.filled_by(@legs.size, at => routing.Flight {
     ..@legs[at].flight,
-    follows_x: at > 0 and @stops[at - 1].kind == :connection,
+    follows_x: at > 0 and @stops[at - 1].has_standard_mark(),
   })
 }

@@ -35,35 +35,35 @@ test "an overland gap is timed across its time zones" {
 test "dates alone settle a stop only if any times would" {
   expect only_stop("JFK BA 01MAR27+1 LHR BA 02MAR27 CDG").kind == :connection
   expect only_stop("JFK BA 01MAR27+1 LHR BA 04MAR27 CDG").kind == :stay
-  expect only_stop("JFK BA 01MAR27+1 xLHR BA 03MAR27 CDG") fails UnclearStop {
-    airport: "LHR",
-    has_times: false,
-  }
-
-  expect only_stop("JFK BA 01MAR27+1 xLHR BA 02MAR27 CDG", 4h) fails UnclearStop { .. }
+  expect only_stop("JFK BA 01MAR27+1 xLHR BA 03MAR27 CDG").kind == :unsettled
+  expect only_stop("JFK BA 01MAR27+1 xLHR BA 02MAR27 CDG", 4h).kind == :unsettled
 }
 
 // To reach London on the 5th, the first of these would leave within 22 hours.
 test "the date on which the next flight lands never makes a stop a connection" {
   onward = each("BA 05MAR27+0 LHR", "QF 05MAR27 SYD")
-  expect only_stop("JFK AA 04MAR27 0800-1100 xLAX {onward}") fails UnclearStop { .. }
+  expect only_stop("JFK AA 04MAR27 0800-1100 xLAX {onward}").kind == :unsettled
 }
 
 test "one date may be more than 24 hours" {
-  expect only_stop("BOS AA 07NOV27 xJFK AA 07NOV27 MIA") fails UnclearStop { .. }
+  expect only_stop("BOS AA 07NOV27 xJFK AA 07NOV27 MIA").kind == :unsettled
 }
 
-test "a repeated time is refused only if it matters" {
+test "a repeated time leaves a stop unsettled only if it matters" {
   expect only_stop("BOS AA 06NOV27 1900-2000 JFK AA 07NOV27 0130-0500 MIA").kind == :connection
-  expect only_stop("BOS AA 06NOV27 0100-0200 JFK AA 07NOV27 0130-0500 MIA") fails UnclearStop {
-    airport: "JFK",
-    has_times: true,
-  }
+  expect only_stop("BOS AA 06NOV27 0100-0200 JFK AA 07NOV27 0130-0500 MIA").kind == :unsettled
 }
 
 test "the standard routing has the marks mended" {
   mended = trip_of("JFK BA 01MAR27 LHR // LGW BA 01MAR27 xFCO AZ 09MAR27 ATH").standard_flights()
   expect routing.format(mended) == "JFK BA 01MAR27 xLHR // LGW BA 01MAR27 FCO AZ 09MAR27 ATH"
+}
+
+test "an unsettled stop's mark is neither flagged nor mended" {
+  text = "JFK BA 01MAR27 {each("x", "")}LHR // LGW BA 02MAR27 FCO AZ 09MAR27 ATH"
+  route = trip_of(text)
+  expect route.unsettled_stops() == [0] and not route.stops[0].contradicts_mark()
+  expect routing.format(route.standard_flights()) == text
 }
 
 test "a stop runs from where one flight lands to where the next leaves" {
