@@ -28,3 +28,13 @@ pub fn routing_for(path: Str) -> Text {
 
   text
 }
+
+// Flies between New York and Boston on each day of June, so that every stop is unsettled.
+pub fn daily_shuttle(stops: Int) -> Text {
+  var text = "JFK"
+  for day in 1..=stops + 1 {
+    text.add(" AA {day.zero_pad(2)}JUN27 {if day % 2 == 1 { "BOS" } else { "JFK" }}")
+  }
+
+  text
+}

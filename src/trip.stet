@@ -182,6 +182,18 @@ pub fn Trip.unsettled_stops(self) -> List<Size> {
   unsettled
 }
 
+// Returns the trip with its unsettled stops taken as stays if they're listed, or else connections.
+pub fn Trip.reading(self, stays: [Size]) -> Trip {
+  var stops = copy @stops
+  for at, edit stop in stops {
+    if stop.kind == :unsettled {
+      stop.kind = if stays.has(at) { :stay } else { :connection }
+    }
+  }
+
+  Trip { legs: @legs, stops }
+}
+
 // Returns the flights with an x at each real connection, and at no stay.
 pub fn Trip.standard_flights(self) -> List<routing.Flight> {
   claim result.size == @legs.size

@@ -66,6 +66,12 @@ test "an unsettled stop's mark is neither flagged nor mended" {
   expect routing.format(route.standard_flights()) == text
 }
 
+test "a reading changes only the unsettled stops" {
+  route = trip_of("JFK AA 01MAR27 BOS AA 01MAR27 DCA AA 02MAR27 ORD AA 03MAR27 MIA AA 09MAR27 JFK")
+  expect route.reading([0, 2]).stops.map(stop => stop.kind)
+    == [:connection, :connection, :stay, :stay]
+}
+
 test "a stop runs from where one flight lands to where the next leaves" {
   stop = only_stop("JFK BA 01MAR27 2100-0900+1 LGW // ORY AF 05MAR27 FCO")
   expect (stop.arrival_airport, stop.departure_airport) == ("LGW", "ORY")

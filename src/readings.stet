@@ -1,0 +1,94 @@
+// Checks every reading of a trip, to find what's certain. A reading takes each unsettled stop as a
+// connection or a stay.
+import ./breaches { Breach, Rule }
+import ./journey { Journey }
+import ./rules { Rules }
+import ./trip { Trip }
+
+const max_unsettled = 10
+
+pub data TooManyUnsettled { count: Int }
+
+pub fn TooManyUnsettled.message(self) -> Text {
+  "{@count} stops are unsettled, and the limit is {max_unsettled}: "
+    + "give the landing dates or the times of the flights beside them, as in 01MAR27+1 or 1830-0630+1"
+}
+
+// Where a reading turns, and what kind of trip that makes it.
+pub data Outline { turnaround: Size?, kind: journey.Kind }
+
+pub type Verdict =
+  | valid        // Every reading is valid.
+  | broken       // Some rule is broken in every reading.
+  | never_valid  // No reading is valid, though no one rule is broken in them all.
+  | undecided    // Only some readings are valid.
+
+// Stops are given by their positions in the trip.
+pub data Findings {
+  outlines: List<Outline>,  // Those of all the readings, in routing order.
+  stopovers: List<Size>,    // The stopovers in every reading.
+  broken: List<Breach>,     // The rules that every reading breaks, with the first one's reasons.
+  verdict: Verdict,
+}
+
+data Checked { found: Journey, broken: List<Breach> }
+
+fn check(award: Rules, reading: Trip) -> Checked {
+  found = journey.classify(reading)
+  Checked { broken: breaches.find(award, reading, found), found }
+}
+
+// What's kept of each reading. Its stopovers and reasons aren't, since they grow with the routing.
+data Reading { stays: List<Size>, outline: Outline, broken: List<Rule> }
+
+fn Reading.new(stays: [Size], checked: Checked) -> Reading {
+  Reading {
+    stays,
+    outline: Outline { turnaround: checked.found.turnaround, kind: checked.found.kind },
+    broken: checked.broken.map(breach => breach.rule),
+  }
+}
+
+fn Reading.is_valid(self) -> Bool { @broken.is_empty() }
+
+// At the first stop where two subsets differ, the one without it comes first.
+fn subsets(stops: [Size]) -> List<List<Size>> {
+  var chosen: List<List<Size>> = [[]]
+  for at in stops {
+    chosen = chosen.flat_map(earlier => [earlier, earlier + [at]])
+  }
+
+  chosen
+}
+
+fn outlines_of(readings: [Reading]) -> List<Outline> {
+  var outlines = List<Outline>()
+  for reading in readings { outlines.push_unique(reading.outline) }
+  outlines.sort_by(outline => outline.turnaround else -1)
+  outlines
+}
+
+fn verdict_on(readings: [Reading], broken: [Breach]) -> Verdict {
+  if not broken.is_empty() { return :broken }
+  if readings.all(reading => reading.is_valid()) { return :valid }
+  if readings.any(reading => reading.is_valid()) { :undecided } else { :never_valid }
+}
+
+pub fn check_all(award: Rules, route: Trip) -> Findings {
+  unsettled = route.unsettled_stops()
+  if unsettled.size > max_unsettled { fail TooManyUnsettled { count: unsettled.size } }
+
+  // The first reading has no stays. A trip with no unsettled stop is its own, and needn't be
+  // copied.
+  first = if unsettled.is_empty() { check(award, route) } else { check(award, route.reading([])) }
+  var readings: List<Reading> = [Reading([], first)]
+  for stays in subsets(unsettled)[1..] {
+    readings.push(Reading(stays, check(award, route.reading(stays))))
+  }
+
+  outlines = outlines_of(readings)
+  stopovers = first.found.stopovers.filter(at => outlines.all(outline => outline.turnaround != at))
+  var broken = take first.broken
+  broken.retain(breach => readings.all(reading => reading.broken.has(breach.rule)))
+  Findings { verdict: verdict_on(readings, broken), outlines, stopovers, broken }
+}

@@ -1,0 +1,57 @@
+import ./samples { trip_of }
+
+fn findings_for(text: Str, limits: Str = "") -> Findings {
+  award =
+    rules.parse("\{\"program\": \"P\", \"max_connection_hours\": 24{limits}}", samples.world())
+  check_all(award, trip_of(text))
+}
+
+fn turnarounds(text: Str) -> List<Size?> {
+  findings_for(text).outlines.map(outline => outline.turnaround)
+}
+
+const by_way_of_london = "JFK BA 01MAR27 LHR BA 02MAR27 FCO AZ 10MAR27 LHR BA 11MAR27 JFK"
+const maybe_one_way = "JFK BA 01MAR27 LHR BA 03MAR27 BOS"
+
+test "every combination of stays is tried, and connections come first" {
+  expect subsets([]) == [[]]
+  expect subsets([1, 4, 6]) == [[], [6], [4], [4, 6], [1], [1, 6], [1, 4], [1, 4, 6]]
+}
+
+test "the verdict goes by all the readings" {
+  expect findings_for(by_way_of_london, `, "max_stopovers": 2`).verdict == :valid
+  expect findings_for(by_way_of_london, `, "max_stopovers": 1`).verdict == :undecided
+  expect findings_for(by_way_of_london, `, "max_segments": 3`).verdict == :broken
+  expect findings_for(maybe_one_way, `, "journeys": ["open_jaw"], "max_open_jaws": 0`).verdict
+    == :never_valid
+}
+
+test "a rule is broken only if every reading breaks it" {
+  findings = findings_for(maybe_one_way, `, "journeys": ["open_jaw"], "max_segments": 1`)
+  expect findings.broken.map(breach => breach.rule) == [:max_segments]
+}
+
+test "each turnaround is given once, in routing order, and none comes first" {
+  expect turnarounds(by_way_of_london) == [1]
+  expect turnarounds(maybe_one_way) == [none, 0]
+  expect turnarounds("JFK BA 01MAR27 LHR BA 02MAR27 FCO AZ 03MAR27 CDG AF 04MAR27 JFK") == [0, 1, 2]
+}
+
+test "a stay where some reading turns isn't a certain stopover" {
+  text = "JFK AA 01MAR27 BOS BA 05MAR27 LHR BA 10MAR27 FCO AZ 11MAR27 JFK"
+  expect turnarounds(text) == [1, 2]
+  expect findings_for(text).stopovers == [0]
+}
+
+// Taken as a stay, either stop would be over 24 hours. But the second is known to be longer.
+test "in a tie, an unsettled stop counts as the shortest that it may be" {
+  route = trip_of("JFK BA 01MAR27 LHR BA 02MAR27 xCDG AF 02MAR27 LGW BA 03MAR27 JFK")
+  expect route.unsettled_stops() == [0, 2]
+  expect journey.classify(route.reading([0, 2])).turnaround == 2
+}
+
+test "10 unsettled stops are checked, and more are refused" {
+  expect findings_for(samples.daily_shuttle(10)).verdict == :valid
+  expect findings_for(samples.daily_shuttle(11)) fails TooManyUnsettled { count: 11 }
+  expect findings_for(samples.daily_shuttle(25)) fails TooManyUnsettled { count: 25 }
+}
