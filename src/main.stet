@@ -4,11 +4,14 @@ import io
 import system
 import ./airports
 import ./breaches
-import ./journey
 import ./legs
+import ./reading_meanings {
+  always_breaks, are_certain_stopovers, are_outlines_of, is_always_valid, is_verdict_on,
+  may_be_valid,
+}
+import ./readings
 import ./report
 import ./routing
-import ./rule_meanings { is_broken }
 import ./rules
 import ./trip { Trip }
 
@@ -60,22 +63,31 @@ fn read_routing(words: [Text], world: airports.Airports) -> List<routing.Flight>
 
 data Outcome { lines: List<report.Line>, exit_code: u8 }
 
-// The summary is this trip's, just the wrong marks are flagged, just the broken rules are named,
-// and the verdict and the exit code go by the rules alone.
+// The summary is this trip's, just the wrong marks are flagged, just the rules that every reading
+// breaks are named as broken, and the verdict and the exit code go by the readings alone.
 spec fn is_outcome_for(
   outcome: Outcome,
   award: rules.Rules,
   route: Trip,
-  found: journey.Journey,
+  findings: readings.Findings,
 ) -> Bool {
-  is_valid = every rule: breaches.Rule { not is_broken(rule, award, route, found) }
-  report.summarizes(outcome.lines, route, found)
+  report.summarizes(outcome.lines, route, findings)
+    and are_outlines_of(findings.outlines, route)
+    and are_certain_stopovers(findings.stopovers, route)
     and report.flags_wrong_marks(outcome.lines, route)
     and (every rule: breaches.Rule {
-      report.names_as_broken(outcome.lines, rule) == is_broken(rule, award, route, found)
+      report.names_as_broken(outcome.lines, rule) == always_breaks(rule, award, route)
     })
-    and report.ends_with_verdict(outcome.lines, is_valid)
-    and outcome.exit_code == if is_valid { 0 } else { 1 }
+    and report.ends_with_verdict(outcome.lines, findings.verdict)
+    and is_verdict_on(findings.verdict, award, route)
+    and outcome.exit_code
+      == if is_always_valid(award, route) { 0 } else if may_be_valid(award, route) { 4 } else { 1 }
+}
+
+table exit_code_for(verdict: readings.Verdict) -> u8 {
+  :valid                  => 0
+  :broken or :never_valid => 1
+  :undecided              => 4
 }
 
 fn judge(flights: [routing.Flight], world: airports.Airports, award: rules.Rules) -> Outcome {
@@ -83,10 +95,11 @@ fn judge(flights: [routing.Flight], world: airports.Airports, award: rules.Rules
   claim succeeds
     == (legs.of(flights, world) returns flown
       and not legs.are_all_in(flown[0].origin.name, flights, world)
-      and Trip(flown, 1h * award.max_connection_hours).unsettled_stops().is_empty())
+      and Trip(flown, 1h * award.max_connection_hours).stops.count(stop => stop.kind == :unsettled)
+        <= 10)
   claim if succeeds {
     route = Trip(legs.of(flights, world), 1h * award.max_connection_hours)
-    is_outcome_for(result, award, route, journey.classify(route))
+    is_outcome_for(result, award, route, readings.check_all(award, route))
       and result.lines[0]
         == report.Line { label: :routing, value: routing.format(route.standard_flights()) }
   }
@@ -99,16 +112,10 @@ fn judge(flights: [routing.Flight], world: airports.Airports, award: rules.Rules
 
   if nowhere is some(message) { fail BadInput { message } }
   route = Trip(flown, award.max_connection())
-  if route.unsettled_stops() is [at, ..] {
-    airport = route.stops[at].arrival_airport
-    fail BadInput { message: "can't tell whether the stop at {airport} is a connection" }
-  }
-
-  found = journey.classify(route)
-  broken = breaches.find(award, route, found)
+  findings = readings.check_all(award, route) catch e { fail BadInput { message: e.message() } }
   Outcome {
-    lines: report.lines(route, found, award.program, broken),
-    exit_code: if broken.is_empty() { 0 } else { 1 },
+    lines: report.lines(route, findings, award.program),
+    exit_code: exit_code_for(findings.verdict),
   }
 }
 
@@ -140,8 +147,8 @@ fn print_help(help: [LogLine]) -> u8 {
 }
 
 fn main() -> u8 {
-  // Once the options are read, exiting with 0 or 1 means that the whole report was printed.
-  claim if result <= 1 {
+  // Once the options are read, exiting with 0, 1 or 4 means that the whole report was printed.
+  claim if result <= 1 or result == 4 {
     cli.read<Options> failed _ or any judge(_, _, _) returned outcome {
       result == outcome.exit_code and io.printed() == report.format(outcome.lines).bytes
     }

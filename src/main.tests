@@ -84,11 +84,9 @@ test "every broken rule is listed, and the exit code is 1" with scenarios {
   })
 }
 
-test "a trip that can't be placed or timed exits with 2" with scenarios {
+test "a trip that can't be placed exits with 2" with scenarios {
   with_tool(() => {
     expect check("JFK BA 01MAR27 ZZZ") == refusal("ZZZ isn't in the airports file")
-    expect check("JFK BA 01MAR27 xLHR BA 02MAR27 CDG")
-      == refusal("can't tell whether the stop at LHR is a connection")
   })
 }
 
@@ -109,6 +107,7 @@ test "whatever is printed, losing it exits with 3" with scenarios {
     "-a airports.csv JFK --help",
     "-a airports.csv -r rules.json JFK BA 01MAR27 LHR",
     "-a airports.csv -r rules.json JFK LH 01MAR27 FRA",
+    "-a airports.csv -r rules.json LAX QF 05MAR27 SYD QF 07MAR27 AKL",
   )
   with_tool(() => {
     process = start_command(arguments)
@@ -180,10 +179,6 @@ test "each refusal of a routing names what's wrong" with scenarios {
       "JFK-LHR lands before it leaves: if it lands on a later date, add +1 or +2",
     ),
     ("JFK BA 01MAR27+1 LHR BA 01MAR27 CDG", "LHR-CDG leaves before the previous flight lands"),
-    (
-      "BOS AA 06NOV27 0100-0200 JFK AA 07NOV27 0130-0500 MIA",
-      "can't tell whether the stop at JFK is a connection",
-    ),
   )
   with_tool(() => { expect check(typed) == refusal(message) })
 }
@@ -273,8 +268,21 @@ test "a flight or a gap that's too quick is refused, and named" with scenarios {
 test "a long flight isn't assumed to land on the date that it leaves" with scenarios {
   mark = each("x", "")
   with_tool(() => {
-    expect check("LAX QF 05MAR27 {mark}SYD QF 07MAR27 AKL")
-      == refusal("can't tell whether the stop at SYD is a connection")
+    expect check("LAX QF 05MAR27 {mark}SYD QF 07MAR27 AKL") == CommandResult {
+      exit_code: 4,
+      stdout: """
+        Routing:     LAX QF 05MAR27 {mark}SYD QF 07MAR27 AKL
+        Journey:     one way from Los Angeles to Auckland
+        Turnaround:  none
+        Segments:    2 flown
+        Overland:    0
+        Stopovers:   0
+        Connections: 0
+        Unsettled:   1: SYD until 07MAR27 (0m to 1d 18h 34m)
+        Result:      undecided for Example Miles: check the landing dates and times
+
+        """,
+    }
   })
 }
 
@@ -400,6 +408,68 @@ test "a rule that's listed twice adds no line, but a second stop does" with scen
 
           """,
       }
+  })
+}
+
+// Checks a routing against a program with just these rules, and connections of up to 24 hours.
+fn check_under(limits: Str, text: Str) -> CommandResult {
+  write_file(
+    "rules.json",
+    "\{\"program\": \"Example Miles\", \"max_connection_hours\": 24, {limits}}",
+  )
+  check(text)
+}
+
+test "an unsettled stop that makes no difference leaves a trip valid" with scenarios {
+  with_tool(() => {
+    expect check_under(
+      `"max_stopovers": 1`,
+      "JFK BA 01MAR27 xLHR BA 02MAR27 FCO AZ 10MAR27 LHR BA 10MAR27 JFK",
+    )
+      == CommandResult {
+        stdout: """
+          Routing:     JFK BA 01MAR27 xLHR BA 02MAR27 FCO AZ 10MAR27 xLHR BA 10MAR27 JFK
+          Journey:     round trip from New York to Rome
+          Turnaround:  FCO (at least 7d 1m)
+          Segments:    4 flown
+          Overland:    0
+          Stopovers:   0
+          Connections: 1: LHR (at most 23h 45m)
+          Unsettled:   1: LHR until 02MAR27 (0m to 1d 14h 11m)
+          Flagged:     LHR has no x, but is a connection (at most 23h 45m)
+          Result:      valid for Example Miles
+
+          """,
+      }
+  })
+}
+
+test "a repeated clock time may leave a stop unsettled" with scenarios {
+  with_tool(() => {
+    checked = check("BOS AA 06NOV27 0100-0200 JFK AA 07NOV27 0130-0500 MIA")
+    expect checked.exit_code == 4
+    expect checked.stdout.contains("Unsettled:   1: JFK until 07NOV27 (23h 30m to 1d 30m)\n")
+  })
+}
+
+test "each possible turnaround is shown, but each journey only once" with scenarios {
+  with_tool(() => {
+    expect check("JFK BA 01MAR27 LHR BA 02MAR27 FCO AZ 03MAR27 LGW BA 04MAR27 JFK").stdout
+        .lines()[1..3]
+      == [
+        "Journey:     round trip from New York to London; or round trip from New York to Rome",
+        "Turnaround:  LHR until 02MAR27 (0m to 1d 14h 11m); or FCO until 03MAR27 (1m to 1d 21h 45m); "
+          + "or LGW until 04MAR27 (1m to 1d 23h 45m)",
+      ]
+  })
+}
+
+test "more than 10 unsettled stops are refused, and counted" with scenarios {
+  with_tool(() => {
+    expect check(samples.daily_shuttle(11)) == refusal(
+      "11 stops are unsettled, and the limit is 10: "
+        + "give the landing dates or the times of the flights beside them, as in 01MAR27+1 or 1830-0630+1"
+    )
   })
 }
 

@@ -1,7 +1,8 @@
 // Words what was found, for the agent to read.
 import printf
 import ./breaches { Breach, Rule }
-import ./journey { Journey }
+import ./journey
+import ./readings { Findings, Outline, Verdict }
 import ./routing
 import ./trip { Stop, Trip }
 
@@ -15,6 +16,7 @@ pub table Label | word: Str {
   overland      | "Overland"
   stopovers     | "Stopovers"
   connections   | "Connections"
+  unsettled     | "Unsettled"
   flagged       | "Flagged"
   broken        | "Broken"
   verdict       | "Result"
@@ -70,18 +72,30 @@ spec fn gives_kind(value: Str, kind: journey.Kind) -> Bool {
   }
 }
 
-fn describe_journey(route: Trip, found: Journey) -> Text {
-  claim gives_kind(result, found.kind)
+fn describe_journey(route: Trip, outline: Outline) -> Text {
+  claim gives_kind(result, outline.kind)
 
-  outline = "{found.kind.description} from {route.origin().name}"
-  at = found.turnaround else return "{outline} to {route.end().name}"
+  opening = "{outline.kind.description} from {route.origin().name}"
+  at = outline.turnaround else return "{opening} to {route.end().name}"
   stop = route.stops[at]
-  var text = "{outline} to {stop.arrival_city.name}"
-  if found.kind == :open_jaw {
+  var text = "{opening} to {stop.arrival_city.name}"
+  if outline.kind == :open_jaw {
     text.add(", back from {stop.departure_city.name} to {route.end().name}")
   }
 
   text
+}
+
+fn describe_journeys(route: Trip, outlines: [Outline]) -> Text {
+  var journeys = List<Text>()
+  for outline in outlines { journeys.push_unique(describe_journey(route, outline)) }
+  journeys.join("; or ")
+}
+
+fn describe_turnarounds(route: Trip, outlines: [Outline]) -> Text {
+  outlines
+    .map(outline => outline.turnaround.map(at => describe_stop(route.stops[at])) else "none")
+    .join("; or ")
 }
 
 spec fn gives_count(value: Str, count: Int) -> Bool {
@@ -94,9 +108,13 @@ fn counted(items: [Text]) -> Text {
   if items.is_empty() { "0" } else { "{items.size}: {items.join(", ")}" }
 }
 
-fn verdict(program: Str, broken: [Breach]) -> Text {
-  if broken.is_empty() { return "valid for {program}" }
-  "not valid for {program}, {broken.size.with_noun("rule", "rules")} broken"
+fn verdict(program: Str, findings: Findings) -> Text {
+  match findings.verdict {
+    :valid => "valid for {program}"
+    :broken => "not valid for {program}, {findings.broken.size.with_noun("rule", "rules")} broken"
+    :never_valid => "not valid for {program}, however its stops turn out"
+    :undecided => "undecided for {program}: check the landing dates and times"
+  }
 }
 
 spec fn gives_turnaround(value: Str, route: Trip, turnaround: Size?) -> Bool {
@@ -104,38 +122,50 @@ spec fn gives_turnaround(value: Str, route: Trip, turnaround: Size?) -> Bool {
   route.stops.get(at) is some(stop) and value.starts_with(stop.arrival_airport)
 }
 
-// The lines after the routing begin with the trip's kind, its turnaround and its counts.
-pub spec fn summarizes(lines: [Line], route: Trip, found: Journey) -> Bool {
+// The lines after the routing begin with the first outline's kind and turnaround, and the counts.
+pub spec fn summarizes(lines: [Line], route: Trip, findings: Findings) -> Bool {
+  first = findings.outlines.first() else return false
   gaps = route.stops.count(stop => stop.arrival_airport != stop.departure_airport)
   connections = route.stops.count(stop => stop.kind == :connection)
+  unsettled = route.stops.count(stop => stop.kind == :unsettled)
   lines.size >= 7
-    and (lines[1].label == :journey and gives_kind(lines[1].value, found.kind))
+    and (lines[1].label == :journey and gives_kind(lines[1].value, first.kind))
     and (lines[2].label == :turnaround
-      and gives_turnaround(lines[2].value, route, found.turnaround))
+      and gives_turnaround(lines[2].value, route, first.turnaround))
     and (lines[3].label == :segments and lines[3].value == "{route.legs.size} flown")
     and (lines[4].label == :overland and gives_count(lines[4].value, gaps))
-    and (lines[5].label == :stopovers and gives_count(lines[5].value, found.stopovers.size))
+    and (lines[5].label == :stopovers and gives_count(lines[5].value, findings.stopovers.size))
     and (lines[6].label == :connections and gives_count(lines[6].value, connections))
+    and (unsettled == 0
+      or lines.get(7) is some(line)
+        and line.label == :unsettled
+        and gives_count(line.value, unsettled))
 }
 
-fn summary(route: Trip, found: Journey) -> List<Line> {
-  claim summarizes(result, route, found)
+fn summary(route: Trip, findings: Findings) -> List<Line> {
+  require not findings.outlines.is_empty()
+  claim summarizes(result, route, findings)
   claim every line in result { line.label is not :flagged | :broken | :verdict }
 
   stops = route.stops
-  turnaround = found.turnaround.map(at => describe_stop(stops[at])) else "none"
   overland = stops.filter(stop => stop.changes_airport()).map(stop => stop.place())
-  stopovers = found.stopovers.map(at => describe_stop(stops[at]))
+  stopovers = findings.stopovers.map(at => describe_stop(stops[at]))
   connections = stops.filter(stop => stop.kind == :connection).map(describe_stop)
-  [
+  unsettled = stops.filter(stop => stop.kind == :unsettled).map(describe_stop)
+  var report: List<Line> = [
     Line { label: :routing, value: routing.format(route.standard_flights()) },
-    Line { label: :journey, value: describe_journey(route, found) },
-    Line { label: :turnaround, value: turnaround },
+    Line { label: :journey, value: describe_journeys(route, findings.outlines) },
+    Line { label: :turnaround, value: describe_turnarounds(route, findings.outlines) },
     Line { label: :segments, value: "{route.legs.size} flown" },
     Line { label: :overland, value: counted(overland) },
     Line { label: :stopovers, value: counted(stopovers) },
     Line { label: :connections, value: counted(connections) },
   ]
+  if not unsettled.is_empty() {
+    report.push(Line { label: :unsettled, value: counted(unsettled) })
+  }
+
+  report
 }
 
 // Each wrong mark has a line that begins with its airport, in order, and there are no other flags.
@@ -152,10 +182,12 @@ pub spec fn names_as_broken(lines: [Line], rule: Rule) -> Bool {
   }
 }
 
-pub spec fn ends_with_verdict(lines: [Line], is_valid: Bool) -> Bool {
-  lines.last() is some(last)
-    and last.label == :verdict
-    and last.value.starts_with(if is_valid { "valid for " } else { "not valid for " })
+pub spec fn ends_with_verdict(lines: [Line], given: Verdict) -> Bool {
+  lines.last() is some(last) and last.label == :verdict and match given {
+    :valid => last.value.starts_with("valid for ")
+    :broken | :never_valid => last.value.starts_with("not valid for ")
+    :undecided => last.value.starts_with("undecided for ")
+  }
 }
 
 fn flags(route: Trip) -> List<Line> {
@@ -187,22 +219,24 @@ fn reasons(broken: [Breach]) -> List<Line> {
   broken.flat_map(breach => breach.reasons.map(reason => describe_reason(breach.rule, reason)))
 }
 
-pub fn lines(route: Trip, found: Journey, program: Str, broken: [Breach]) -> List<Line> {
-  claim summarizes(result, route, found)
+pub fn lines(route: Trip, findings: Findings, program: Str) -> List<Line> {
+  require not findings.outlines.is_empty()
+  claim summarizes(result, route, findings)
   claim flags_wrong_marks(result, route)
   claim every rule: Rule {
     names_as_broken(result, rule)
-      == any breach in broken { breach.rule == rule and not breach.reasons.is_empty() }
+      == any breach in findings.broken { breach.rule == rule and not breach.reasons.is_empty() }
   }
 
-  claim result.count(line => line.label == :broken) == broken.sum(breach => breach.reasons.size)
-  claim ends_with_verdict(result, broken.is_empty())
+  claim result.count(line => line.label == :broken)
+    == findings.broken.sum(breach => breach.reasons.size)
+  claim ends_with_verdict(result, findings.verdict)
   claim result[0] == Line { label: :routing, value: routing.format(route.standard_flights()) }
 
-  var report = summary(route, found)
+  var report = summary(route, findings)
   report.append(flags(route))
-  report.append(reasons(broken))
-  report.push(Line { label: :verdict, value: verdict(program, broken) })
+  report.append(reasons(findings.broken))
+  report.push(Line { label: :verdict, value: verdict(program, findings) })
   report
 }
 
