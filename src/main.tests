@@ -444,6 +444,36 @@ test "an unsettled stop that makes no difference leaves a trip valid" with scena
   })
 }
 
+test "a broken rule's line says so if another reading lacks it" with scenarios {
+  with_tool(() => {
+    expect check_under(
+      `"max_stopovers": 1, "no_stopover_zones": ["Europe"], "carriers": ["IB", "AZ"]`,
+      "JFK LH 01MAR27 xFRA LH 02MAR27 xMAD IB 06MAR27 FCO AZ 10MAR27 ATH",
+    )
+      == CommandResult {
+        exit_code: 1,
+        stdout: """
+          Routing:     JFK LH 01MAR27 xFRA LH 02MAR27 MAD IB 06MAR27 FCO AZ 10MAR27 ATH
+          Journey:     one way from New York to Athens
+          Turnaround:  none
+          Segments:    4 flown
+          Overland:    0
+          Stopovers:   2: MAD (at least 3d 1m), FCO (at least 3d 1m)
+          Connections: 0
+          Unsettled:   1: FRA until 02MAR27 (0m to 1d 12h 38m)
+          Flagged:     MAD is marked x, but is too long for a connection (at least 3d 1m)
+          Broken:      max_stopovers: 2 stopovers, and the limit is 1 (taking unsettled stops as connections)
+          Broken:      no_stopover_zones: the stopover at MAD is in Europe
+          Broken:      no_stopover_zones: the stopover at FCO is in Europe
+          Broken:      carriers: JFK-FRA is on LH, which isn't allowed
+          Broken:      carriers: FRA-MAD is on LH, which isn't allowed
+          Result:      not valid for Example Miles, 3 rules broken
+
+          """,
+      }
+  })
+}
+
 test "a repeated clock time may leave a stop unsettled" with scenarios {
   with_tool(() => {
     checked = check("BOS AA 06NOV27 0100-0200 JFK AA 07NOV27 0130-0500 MIA")

@@ -25,9 +25,10 @@ pub type Verdict =
 
 // Stops are given by their positions in the trip.
 pub data Findings {
-  outlines: List<Outline>,  // Those of all the readings, in routing order.
-  stopovers: List<Size>,    // The stopovers in every reading.
-  broken: List<Breach>,     // The rules that every reading breaks, with the first one's reasons.
+  outlines: List<Outline>,     // Those of all the readings, in routing order.
+  stopovers: List<Size>,       // The stopovers in every reading.
+  broken: List<Breach>,        // The rules that every reading breaks, with the first one's reasons.
+  assumed: Set<(Rule, Text)>,  // The first reading's reasons that some other reading lacks.
   verdict: Verdict,
 }
 
@@ -61,6 +62,11 @@ fn subsets(stops: [Size]) -> List<List<Size>> {
   chosen
 }
 
+fn reasons_lacking(breach: Breach, others: [Breach]) -> List<(Rule, Text)> {
+  given = Set.of(others.filter(other => other.rule == breach.rule).flat_map(other => other.reasons))
+  breach.reasons.filter(reason => not given.has(reason)).map(reason => (breach.rule, reason))
+}
+
 fn outlines_of(readings: [Reading]) -> List<Outline> {
   var outlines = List<Outline>()
   for reading in readings { outlines.push_unique(reading.outline) }
@@ -78,17 +84,19 @@ pub fn check_all(award: Rules, route: Trip) -> Findings {
   unsettled = route.unsettled_stops()
   if unsettled.size > max_unsettled { fail TooManyUnsettled { count: unsettled.size } }
 
-  // The first reading has no stays. A trip with no unsettled stop is its own, and needn't be
+  // The first reading takes them all as connections. With none, that's the trip, which isn't
   // copied.
   first = if unsettled.is_empty() { check(award, route) } else { check(award, route.reading([])) }
-  var readings: List<Reading> = [Reading([], first)]
+  var readings: List<Reading> = [Reading([], first)], assumed = Set<(Rule, Text)>()
   for stays in subsets(unsettled)[1..] {
-    readings.push(Reading(stays, check(award, route.reading(stays))))
+    other = check(award, route.reading(stays))
+    readings.push(Reading(stays, other))
+    for breach in first.broken { assumed.extend(reasons_lacking(breach, other.broken)) }
   }
 
   outlines = outlines_of(readings)
   stopovers = first.found.stopovers.filter(at => outlines.all(outline => outline.turnaround != at))
   var broken = take first.broken
   broken.retain(breach => readings.all(reading => reading.broken.has(breach.rule)))
-  Findings { verdict: verdict_on(readings, broken), outlines, stopovers, broken }
+  Findings { verdict: verdict_on(readings, broken), outlines, stopovers, broken, assumed }
 }

@@ -31,6 +31,24 @@ test "a rule is broken only if every reading breaks it" {
   expect findings.broken.map(breach => breach.rule) == [:max_segments]
 }
 
+// Frankfurt is the turnaround unless Rome is a stay, and then it's a second stopover in Europe.
+test "a rule's reasons come from the reading with no unsettled stays" {
+  text = "JFK BA 01MAR27 LHR BA 05MAR27 FRA LH 10MAR27 FCO AZ 11MAR27 JFK"
+  findings = findings_for(text, `, "no_stopover_zones": ["Europe"]`)
+  expect findings.broken[0].reasons == ["the stopover at LHR is in Europe"]
+  expect findings.assumed.is_empty()
+}
+
+// Unless Rome is a stay, the trip turns in Frankfurt, and comes back by way of Rome.
+test "a reason is assumed if a reading breaks its rule only in another way" {
+  text = "JFK BA 01MAR27 LHR BA 05MAR27 FRA LH 10MAR27 FCO AZ 11MAR27 JFK"
+  findings = findings_for(text, `, "max_segments_each_way": 1, "max_segments": 1`)
+  expect findings.assumed.keys() == [
+    (:max_segments_each_way, "2 flown segments on the outbound, and the limit is 1"),
+    (:max_segments_each_way, "2 flown segments on the return, and the limit is 1"),
+  ]
+}
+
 test "each turnaround is given once, in routing order, and none comes first" {
   expect turnarounds(by_way_of_london) == [1]
   expect turnarounds(maybe_one_way) == [none, 0]

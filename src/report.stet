@@ -199,16 +199,17 @@ fn flags(route: Trip) -> List<Line> {
     .map(stop => Line { label: :flagged, value: describe_mark(stop) })
 }
 
-fn describe_reason(rule: Rule, reason: Str) -> Line {
+fn describe_reason(rule: Rule, reason: Str, is_assumed: Bool) -> Line {
   claim result.label == :broken
   claim every other: Rule {
     result.value.starts_with("{other.name}: ") == (other == rule)
   }
 
-  Line { label: :broken, value: "{rule.name}: {reason}" }
+  caveat = if is_assumed { " (taking unsettled stops as connections)" } else { "" }
+  Line { label: :broken, value: "{rule.name}: {reason}{caveat}" }
 }
 
-fn reasons(broken: [Breach]) -> List<Line> {
+fn reasons(broken: [Breach], assumed: Set<(Rule, Text)>) -> List<Line> {
   claim every line in result { line.label == :broken }
   claim result.size == broken.sum(breach => breach.reasons.size)
   claim every rule: Rule {
@@ -216,7 +217,11 @@ fn reasons(broken: [Breach]) -> List<Line> {
       == any breach in broken { breach.rule == rule and not breach.reasons.is_empty() }
   }
 
-  broken.flat_map(breach => breach.reasons.map(reason => describe_reason(breach.rule, reason)))
+  broken.flat_map(
+    breach => breach.reasons.map(
+      reason => describe_reason(breach.rule, reason, assumed.has((breach.rule, reason)))
+    )
+  )
 }
 
 pub fn lines(route: Trip, findings: Findings, program: Str) -> List<Line> {
@@ -235,7 +240,7 @@ pub fn lines(route: Trip, findings: Findings, program: Str) -> List<Line> {
 
   var report = summary(route, findings)
   report.append(flags(route))
-  report.append(reasons(findings.broken))
+  report.append(reasons(findings.broken, findings.assumed))
   report.push(Line { label: :verdict, value: verdict(program, findings) })
   report
 }
