@@ -7,7 +7,7 @@ import ./breaches
 import ./legs
 import ./reading_meanings {
   always_breaks, are_certain_stopovers, are_outlines_of, is_always_valid, is_verdict_on,
-  may_be_valid,
+  may_be_valid, may_break,
 }
 import ./readings
 import ./report
@@ -63,8 +63,8 @@ fn read_routing(words: [Text], world: airports.Airports) -> List<routing.Flight>
 
 data Outcome { lines: List<report.Line>, exit_code: u8 }
 
-// The summary is this trip's, just the wrong marks are flagged, just the rules that every reading
-// breaks are named as broken, and the verdict and the exit code go by the readings alone.
+// The summary is this trip's, and just the wrong marks are flagged. The rules that are named, the
+// verdict and the exit code go by the readings alone.
 spec fn is_outcome_for(
   outcome: Outcome,
   award: rules.Rules,
@@ -77,6 +77,8 @@ spec fn is_outcome_for(
     and report.flags_wrong_marks(outcome.lines, route)
     and (every rule: breaches.Rule {
       report.names_as_broken(outcome.lines, rule) == always_breaks(rule, award, route)
+        and report.names_as_at_risk(outcome.lines, rule)
+          == (may_break(rule, award, route) and not always_breaks(rule, award, route))
     })
     and report.ends_with_verdict(outcome.lines, findings.verdict)
     and is_verdict_on(findings.verdict, award, route)

@@ -279,6 +279,7 @@ test "a long flight isn't assumed to land on the date that it leaves" with scena
         Stopovers:   0
         Connections: 0
         Unsettled:   1: SYD until 07MAR27 (0m to 1d 18h 34m)
+        At risk:     max_one_way_stopovers: depends on SYD until 07MAR27
         Result:      undecided for Example Miles: check the landing dates and times
 
         """,
@@ -468,6 +469,58 @@ test "a broken rule's line says so if another reading lacks it" with scenarios {
           Broken:      carriers: JFK-FRA is on LH, which isn't allowed
           Broken:      carriers: FRA-MAD is on LH, which isn't allowed
           Result:      not valid for Example Miles, 3 rules broken
+
+          """,
+      }
+  })
+}
+
+test "a trip may fail in every reading, though no one rule does" with scenarios {
+  with_tool(() => {
+    expect check_under(
+      `"journeys": ["round_trip", "open_jaw"], "max_open_jaws": 0`,
+      "JFK BA 01MAR27 LHR BA 03MAR27 BOS",
+    )
+      == CommandResult {
+        exit_code: 1,
+        stdout: """
+          Routing:     JFK BA 01MAR27 LHR BA 03MAR27 BOS
+          Journey:     one way from New York to Boston; or open jaw from New York to London, back from London to Boston
+          Turnaround:  none; or LHR until 03MAR27 (8h 25m to 2d 14h 11m)
+          Segments:    2 flown
+          Overland:    0
+          Stopovers:   0
+          Connections: 0
+          Unsettled:   1: LHR until 03MAR27 (8h 25m to 2d 14h 11m)
+          At risk:     journeys: depends on LHR until 03MAR27
+          At risk:     max_open_jaws: depends on LHR until 03MAR27
+          Result:      not valid for Example Miles, however its stops turn out
+
+          """,
+      }
+  })
+}
+
+test "a rule that's only at risk isn't counted as broken" with scenarios {
+  with_tool(() => {
+    expect check_under(
+      `"max_stopovers": 3, "no_stopover_zones": ["Hawaii"], "carriers": ["AA", "JL"]`,
+      "JFK AA 01MAR27 xLAX AA 02MAR27 xHNL JL 03MAR27 NRT JL 15MAR27 xLHR//LGW LH 16MAR27 JFK",
+    )
+      == CommandResult {
+        exit_code: 1,
+        stdout: """
+          Routing:     JFK AA 01MAR27 xLAX AA 02MAR27 xHNL JL 03MAR27 NRT JL 15MAR27 xLHR // LGW LH 16MAR27 JFK
+          Journey:     round trip from New York to Tokyo
+          Turnaround:  NRT (at least 9d 17h 19m)
+          Segments:    5 flown
+          Overland:    1: LHR // LGW
+          Stopovers:   0
+          Connections: 0
+          Unsettled:   3: LAX until 02MAR27 (0m to 1d 23h 36m), HNL until 03MAR27 (0m to 1d 22h 26m), LHR // LGW until 16MAR27 (0m to 1d 23h 59m)
+          Broken:      carriers: LGW-JFK is on LH, which isn't allowed
+          At risk:     no_stopover_zones: depends on HNL until 03MAR27
+          Result:      not valid for Example Miles, 1 rule broken
 
           """,
       }

@@ -27,6 +27,12 @@ pub spec fn always_breaks(rule: Rule, award: Rules, route: Trip) -> Bool {
   }
 }
 
+pub spec fn may_break(rule: Rule, award: Rules, route: Trip) -> Bool {
+  any reading: Trip {
+    is_reading_of(reading, route) and breaks(rule, award, reading)
+  }
+}
+
 pub spec fn is_valid(award: Rules, reading: Trip) -> Bool {
   every rule: Rule { not breaks(rule, award, reading) }
 }

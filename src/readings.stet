@@ -17,6 +17,9 @@ pub fn TooManyUnsettled.message(self) -> Text {
 // Where a reading turns, and what kind of trip that makes it.
 pub data Outline { turnaround: Size?, kind: journey.Kind }
 
+// A rule that only some readings break, and the unsettled stops that it depends on.
+pub data Risk { rule: Rule, stops: List<Size> }
+
 pub type Verdict =
   | valid        // Every reading is valid.
   | broken       // Some rule is broken in every reading.
@@ -29,6 +32,7 @@ pub data Findings {
   stopovers: List<Size>,       // The stopovers in every reading.
   broken: List<Breach>,        // The rules that every reading breaks, with the first one's reasons.
   assumed: Set<(Rule, Text)>,  // The first reading's reasons that some other reading lacks.
+  risks: List<Risk>,
   verdict: Verdict,
 }
 
@@ -49,6 +53,8 @@ fn Reading.new(stays: [Size], checked: Checked) -> Reading {
     broken: checked.broken.map(breach => breach.rule),
   }
 }
+
+fn Reading.breaks(self, rule: Rule) -> Bool { @broken.has(rule) }
 
 fn Reading.is_valid(self) -> Bool { @broken.is_empty() }
 
@@ -74,6 +80,25 @@ fn outlines_of(readings: [Reading]) -> List<Outline> {
   outlines
 }
 
+// In the order of `subsets`, the nth reading that stays at a stop differs only there from the nth
+// that doesn't.
+fn depends_on(rule: Rule, at: Size, readings: [Reading]) -> Bool {
+  staying = readings.filter(reading => reading.stays.has(at))
+  connecting = readings.filter(reading => not reading.stays.has(at))
+  staying.map(reading => reading.breaks(rule)) != connecting.map(reading => reading.breaks(rule))
+}
+
+fn is_at_risk(rule: Rule, readings: [Reading]) -> Bool {
+  readings.any(reading => reading.breaks(rule))
+    and not readings.all(reading => reading.breaks(rule))
+}
+
+fn risks_in(readings: [Reading], unsettled: [Size]) -> List<Risk> {
+  Rule.all
+    .filter(rule => is_at_risk(rule, readings))
+    .map(rule => Risk { rule, stops: unsettled.filter(at => depends_on(rule, at, readings)) })
+}
+
 fn verdict_on(readings: [Reading], broken: [Breach]) -> Verdict {
   if not broken.is_empty() { return :broken }
   if readings.all(reading => reading.is_valid()) { return :valid }
@@ -97,6 +122,7 @@ pub fn check_all(award: Rules, route: Trip) -> Findings {
   outlines = outlines_of(readings)
   stopovers = first.found.stopovers.filter(at => outlines.all(outline => outline.turnaround != at))
   var broken = take first.broken
-  broken.retain(breach => readings.all(reading => reading.broken.has(breach.rule)))
-  Findings { verdict: verdict_on(readings, broken), outlines, stopovers, broken, assumed }
+  broken.retain(breach => readings.all(reading => reading.breaks(breach.rule)))
+  verdict = verdict_on(readings, broken)
+  Findings { outlines, stopovers, broken, assumed, risks: risks_in(readings, unsettled), verdict }
 }

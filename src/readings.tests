@@ -73,3 +73,47 @@ test "10 unsettled stops are checked, and more are refused" {
   expect findings_for(samples.daily_shuttle(11)) fails TooManyUnsettled { count: 11 }
   expect findings_for(samples.daily_shuttle(25)) fails TooManyUnsettled { count: 25 }
 }
+
+// Which readings of four unsettled stops break a rule. Any pattern may be drawn, even one that no
+// rule has today. The stops aren't neighbors, so that their positions matter.
+type Pattern = [Bool; 16]
+
+type Number = Int where 0 <= it < 16
+
+const four_stops: List<Size> = [1, 2, 5, 11]
+
+// A reading's number has a bit for each of its stays.
+fn number_of(stays: [Size]) -> Int {
+  stays.sum(at => 1 << (four_stops.find(at) else panic("it's one of the four")))
+}
+
+fn ignoring(bits: Number, pattern: Pattern) -> Pattern {
+  var blurred = pattern
+  for number in 0..16 { blurred[number] = pattern[number | bits] }
+  blurred
+}
+
+fn readings_with(pattern: Pattern) -> List<Reading> {
+  subsets(four_stops).map(stays => Reading {
+    stays,
+    outline: Outline { turnaround: none, kind: :one_way },
+    broken: if pattern[number_of(stays)] { [:carriers] } else { [] },
+  })
+}
+
+test "a rule depends on a stop if changing that stop alone ever matters" (
+  drawn: Pattern,
+  ignored: Number,
+) {
+  // Few drawn patterns would ignore a stop by chance.
+  pattern = ignoring(ignored, drawn)
+  var stops = List<Size>()
+  for bit, at in four_stops {
+    for number in 0..16 {
+      if pattern[number] != pattern[number ^ (1 << bit)] { stops.push_unique(at) }
+    }
+  }
+
+  expected: List<Risk> = if stops.is_empty() { [] } else { [Risk { rule: :carriers, stops }] }
+  expect risks_in(readings_with(pattern), four_stops) == expected
+}

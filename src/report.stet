@@ -2,7 +2,7 @@
 import printf
 import ./breaches { Breach, Rule }
 import ./journey
-import ./readings { Findings, Outline, Verdict }
+import ./readings { Findings, Outline, Risk, Verdict }
 import ./routing
 import ./trip { Stop, Trip }
 
@@ -19,6 +19,7 @@ pub table Label | word: Str {
   unsettled     | "Unsettled"
   flagged       | "Flagged"
   broken        | "Broken"
+  at_risk       | "At risk"
   verdict       | "Result"
 }
 
@@ -145,7 +146,7 @@ pub spec fn summarizes(lines: [Line], route: Trip, findings: Findings) -> Bool {
 fn summary(route: Trip, findings: Findings) -> List<Line> {
   require not findings.outlines.is_empty()
   claim summarizes(result, route, findings)
-  claim every line in result { line.label is not :flagged | :broken | :verdict }
+  claim every line in result { line.label is not :flagged | :broken | :at_risk | :verdict }
 
   stops = route.stops
   overland = stops.filter(stop => stop.changes_airport()).map(stop => stop.place())
@@ -179,6 +180,12 @@ pub spec fn flags_wrong_marks(lines: [Line], route: Trip) -> Bool {
 pub spec fn names_as_broken(lines: [Line], rule: Rule) -> Bool {
   any line in lines {
     line.label == :broken and line.value.starts_with("{rule.name}: ")
+  }
+}
+
+pub spec fn names_as_at_risk(lines: [Line], rule: Rule) -> Bool {
+  any line in lines {
+    line.label == :at_risk and line.value.starts_with("{rule.name}: ")
   }
 }
 
@@ -224,6 +231,16 @@ fn reasons(broken: [Breach], assumed: Set<(Rule, Text)>) -> List<Line> {
   )
 }
 
+fn describe_risk(route: Trip, risk: Risk) -> Line {
+  claim result.label == :at_risk
+  claim every other: Rule {
+    result.value.starts_with("{other.name}: ") == (other == risk.rule)
+  }
+
+  names = risk.stops.map(at => name_stop(route.stops[at])).join(", ")
+  Line { label: :at_risk, value: "{risk.rule.name}: depends on {names}" }
+}
+
 pub fn lines(route: Trip, findings: Findings, program: Str) -> List<Line> {
   require not findings.outlines.is_empty()
   claim summarizes(result, route, findings)
@@ -231,6 +248,10 @@ pub fn lines(route: Trip, findings: Findings, program: Str) -> List<Line> {
   claim every rule: Rule {
     names_as_broken(result, rule)
       == any breach in findings.broken { breach.rule == rule and not breach.reasons.is_empty() }
+  }
+
+  claim every rule: Rule {
+    names_as_at_risk(result, rule) == any risk in findings.risks { risk.rule == rule }
   }
 
   claim result.count(line => line.label == :broken)
@@ -241,6 +262,7 @@ pub fn lines(route: Trip, findings: Findings, program: Str) -> List<Line> {
   var report = summary(route, findings)
   report.append(flags(route))
   report.append(reasons(findings.broken, findings.assumed))
+  report.append(findings.risks.map(risk => describe_risk(route, risk)))
   report.push(Line { label: :verdict, value: verdict(program, findings) })
   report
 }
