@@ -86,10 +86,12 @@ spec fn is_outcome_for(
       == if is_always_valid(award, route) { 0 } else if may_be_valid(award, route) { 4 } else { 1 }
 }
 
-table exit_code_for(verdict: readings.Verdict) -> u8 {
-  :valid                  => 0
-  :broken or :never_valid => 1
-  :undecided              => 4
+fn exit_code_for(verdict: readings.Verdict) -> u8 {
+  match verdict {
+    :valid => 0
+    :broken | :never_valid => 1
+    :undecided(_) => 4
+  }
 }
 
 fn judge(flights: [routing.Flight], world: airports.Airports, award: rules.Rules) -> Outcome {

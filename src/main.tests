@@ -280,6 +280,7 @@ test "a long flight isn't assumed to land on the date that it leaves" with scena
         Connections: 0
         Unsettled:   1: SYD until 07MAR27 (0m to 1d 18h 34m)
         At risk:     max_one_way_stopovers: depends on SYD until 07MAR27
+        Valid if:    SYD until 07MAR27 is a connection
         Result:      undecided for Example Miles: check the landing dates and times
 
         """,
@@ -521,6 +522,85 @@ test "a rule that's only at risk isn't counted as broken" with scenarios {
           Broken:      carriers: LGW-JFK is on LH, which isn't allowed
           At risk:     no_stopover_zones: depends on HNL until 03MAR27
           Result:      not valid for Example Miles, 1 rule broken
+
+          """,
+      }
+  })
+}
+
+test "if either of two stops would do, the earlier is the condition" with scenarios {
+  with_tool(() => {
+    expect check_under(
+      `"max_stopovers": 1`,
+      "JFK BA 01MAR27 xLHR BA 02MAR27 FCO AZ 10MAR27 LHR BA 11MAR27 JFK",
+    )
+      == CommandResult {
+        exit_code: 4,
+        stdout: """
+          Routing:     JFK BA 01MAR27 xLHR BA 02MAR27 FCO AZ 10MAR27 LHR BA 11MAR27 JFK
+          Journey:     round trip from New York to Rome
+          Turnaround:  FCO (at least 7d 1m)
+          Segments:    4 flown
+          Overland:    0
+          Stopovers:   0
+          Connections: 0
+          Unsettled:   2: LHR until 02MAR27 (0m to 1d 14h 11m), LHR until 11MAR27 (1m to 1d 23h 45m)
+          At risk:     max_stopovers: depends on LHR until 02MAR27, LHR until 11MAR27
+          Valid if:    LHR until 02MAR27 is a connection
+          Result:      undecided for Example Miles: check the landing dates and times
+
+          """,
+      }
+  })
+}
+
+test "a trip may be valid only if it stays" with scenarios {
+  with_tool(() => {
+    expect check_under(
+      `"journeys": ["round_trip", "open_jaw"]`,
+      "JFK BA 01MAR27 LHR BA 03MAR27 BOS",
+    )
+      == CommandResult {
+        exit_code: 4,
+        stdout: """
+          Routing:     JFK BA 01MAR27 LHR BA 03MAR27 BOS
+          Journey:     one way from New York to Boston; or open jaw from New York to London, back from London to Boston
+          Turnaround:  none; or LHR until 03MAR27 (8h 25m to 2d 14h 11m)
+          Segments:    2 flown
+          Overland:    0
+          Stopovers:   0
+          Connections: 0
+          Unsettled:   1: LHR until 03MAR27 (8h 25m to 2d 14h 11m)
+          At risk:     journeys: depends on LHR until 03MAR27
+          Valid if:    LHR until 03MAR27 is a stay
+          Result:      undecided for Example Miles: check the landing dates and times
+
+          """,
+      }
+  })
+}
+
+test "one condition may serve two rules" with scenarios {
+  with_tool(() => {
+    expect check_under(
+      `"max_stopovers": 1, "no_stopover_zones": ["Hawaii"]`,
+      "JFK AA 01MAR27 xLAX AA 02MAR27 xHNL JL 03MAR27 NRT JL 15MAR27 ORD AA 16MAR27 JFK",
+    )
+      == CommandResult {
+        exit_code: 4,
+        stdout: """
+          Routing:     JFK AA 01MAR27 xLAX AA 02MAR27 xHNL JL 03MAR27 NRT JL 15MAR27 ORD AA 16MAR27 JFK
+          Journey:     round trip from New York to Tokyo
+          Turnaround:  NRT (at least 9d 17h 19m)
+          Segments:    5 flown
+          Overland:    0
+          Stopovers:   0
+          Connections: 0
+          Unsettled:   3: LAX until 02MAR27 (0m to 1d 23h 36m), HNL until 03MAR27 (0m to 1d 22h 26m), ORD until 16MAR27 (0m to 1d 23h 59m)
+          At risk:     max_stopovers: depends on LAX until 02MAR27, HNL until 03MAR27, ORD until 16MAR27
+          At risk:     no_stopover_zones: depends on HNL until 03MAR27
+          Valid if:    LAX until 02MAR27 is a connection and HNL until 03MAR27 is a connection
+          Result:      undecided for Example Miles: check the landing dates and times
 
           """,
       }

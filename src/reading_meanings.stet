@@ -3,7 +3,7 @@
 // itself. It does use `classify`, whose own claims say what it returns.
 import ./breaches { Rule }
 import ./journey { classify }
-import ./readings { Outline, Verdict }
+import ./readings { Condition, Outline, Verdict }
 import ./rule_meanings { is_broken }
 import ./rules { Rules }
 import ./trip { Stop, Trip }
@@ -47,10 +47,26 @@ pub spec fn may_be_valid(award: Rules, route: Trip) -> Bool {
   any reading: Trip { is_reading_of(reading, route) and is_valid(award, reading) }
 }
 
+pub spec fn meets(reading: Trip, conditions: [Condition]) -> Bool {
+  every condition in conditions {
+    reading.stops.get(condition.at) is some(stop)
+      and stop.kind == if condition.is_stay { :stay } else { :connection }
+  }
+}
+
+// Every reading that meets the conditions is valid, and at least one does.
+pub spec fn are_enough(conditions: [Condition], award: Rules, route: Trip) -> Bool {
+  (any reading: Trip { is_reading_of(reading, route) and meets(reading, conditions) })
+    and every reading: Trip {
+      if is_reading_of(reading, route) and meets(reading, conditions) { is_valid(award, reading) }
+    }
+}
+
 pub spec fn is_verdict_on(verdict: Verdict, award: Rules, route: Trip) -> Bool {
   (verdict is :valid) == is_always_valid(award, route)
     and (verdict is :broken | :never_valid) == not may_be_valid(award, route)
-    and (verdict is :broken) == any rule: Rule { always_breaks(rule, award, route) }
+    and (verdict is :broken) == (any rule: Rule { always_breaks(rule, award, route) })
+    and if verdict is :undecided(conditions) { are_enough(conditions, award, route) }
 }
 
 pub spec fn has_outline(reading: Trip, outline: Outline) -> Bool {

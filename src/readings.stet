@@ -20,11 +20,14 @@ pub data Outline { turnaround: Size?, kind: journey.Kind }
 // A rule that only some readings break, and the unsettled stops that it depends on.
 pub data Risk { rule: Rule, stops: List<Size> }
 
+// That an unsettled stop is a stay, or else that it's a connection.
+pub data Condition { at: Size, is_stay: Bool }
+
 pub type Verdict =
-  | valid        // Every reading is valid.
-  | broken       // Some rule is broken in every reading.
-  | never_valid  // No reading is valid, though no one rule is broken in them all.
-  | undecided    // Only some readings are valid.
+  | valid                       // Every reading is valid.
+  | broken                      // Some rule is broken in every reading.
+  | never_valid                 // No reading is valid, though no one rule is broken in them all.
+  | undecided(List<Condition>)  // Only some are valid, including all that meet these.
 
 // Stops are given by their positions in the trip.
 pub data Findings {
@@ -57,6 +60,10 @@ fn Reading.new(stays: [Size], checked: Checked) -> Reading {
 fn Reading.breaks(self, rule: Rule) -> Bool { @broken.has(rule) }
 
 fn Reading.is_valid(self) -> Bool { @broken.is_empty() }
+
+fn Reading.meets(self, conditions: [Condition]) -> Bool {
+  conditions.all(condition => @stays.has(condition.at) == condition.is_stay)
+}
 
 // At the first stop where two subsets differ, the one without it comes first.
 fn subsets(stops: [Size]) -> List<List<Size>> {
@@ -99,10 +106,27 @@ fn risks_in(readings: [Reading], unsettled: [Size]) -> List<Risk> {
     .map(rule => Risk { rule, stops: unsettled.filter(at => depends_on(rule, at, readings)) })
 }
 
-fn verdict_on(readings: [Reading], broken: [Breach]) -> Verdict {
+// Tries the fewest stops first, then the earliest, and then connections before stays. Conditions
+// that are enough are met by a valid reading with no other stays, so only those readings are tried.
+fn fewest_conditions(valid: [Reading], invalid: [Reading], unsettled: [Size]) -> List<Condition> {
+  for stops in subsets(unsettled).sorted_by(stops => (stops.size, stops[..])) {
+    for reading in valid {
+      if not reading.stays.all(at => stops.has(at)) { continue }
+      conditions = stops.map(at => Condition { at, is_stay: reading.stays.has(at) })
+      if not invalid.any(other => other.meets(conditions)) { return conditions }
+    }
+  }
+
+  panic("a condition on every unsettled stop leaves just one reading")
+}
+
+fn verdict_on(readings: [Reading], broken: [Breach], unsettled: [Size]) -> Verdict {
   if not broken.is_empty() { return :broken }
-  if readings.all(reading => reading.is_valid()) { return :valid }
-  if readings.any(reading => reading.is_valid()) { :undecided } else { :never_valid }
+  valid = readings.filter(reading => reading.is_valid())
+  invalid = readings.filter(reading => not reading.is_valid())
+  if invalid.is_empty() { return :valid }
+  if valid.is_empty() { return :never_valid }
+  :undecided(fewest_conditions(valid, invalid, unsettled))
 }
 
 pub fn check_all(award: Rules, route: Trip) -> Findings {
@@ -123,6 +147,6 @@ pub fn check_all(award: Rules, route: Trip) -> Findings {
   stopovers = first.found.stopovers.filter(at => outlines.all(outline => outline.turnaround != at))
   var broken = take first.broken
   broken.retain(breach => readings.all(reading => reading.breaks(breach.rule)))
-  verdict = verdict_on(readings, broken)
+  verdict = verdict_on(readings, broken, unsettled)
   Findings { outlines, stopovers, broken, assumed, risks: risks_in(readings, unsettled), verdict }
 }

@@ -20,7 +20,8 @@ test "every combination of stays is tried, and connections come first" {
 
 test "the verdict goes by all the readings" {
   expect findings_for(by_way_of_london, `, "max_stopovers": 2`).verdict == :valid
-  expect findings_for(by_way_of_london, `, "max_stopovers": 1`).verdict == :undecided
+  expect findings_for(by_way_of_london, `, "max_stopovers": 1`).verdict
+    == :undecided([Condition { at: 0, is_stay: false }])
   expect findings_for(by_way_of_london, `, "max_segments": 3`).verdict == :broken
   expect findings_for(maybe_one_way, `, "journeys": ["open_jaw"], "max_open_jaws": 0`).verdict
     == :never_valid
@@ -66,6 +67,13 @@ test "in a tie, an unsettled stop counts as the shortest that it may be" {
   route = trip_of("JFK BA 01MAR27 LHR BA 02MAR27 xCDG AF 02MAR27 LGW BA 03MAR27 JFK")
   expect route.unsettled_stops() == [0, 2]
   expect journey.classify(route.reading([0, 2])).turnaround == 2
+}
+
+test "all 10 stops may need a condition" {
+  :undecided(conditions) = findings_for(samples.daily_shuttle(10), `, "max_stopovers": 0`).verdict
+    else panic("it's valid with no stays")
+  expect conditions.map(condition => condition.at) == [0, 1, 2, 3, 4, 5, 6, 7, 8, 9]
+  expect conditions.all(condition => not condition.is_stay)
 }
 
 test "10 unsettled stops are checked, and more are refused" {
@@ -116,4 +124,43 @@ test "a rule depends on a stop if changing that stop alone ever matters" (
 
   expected: List<Risk> = if stops.is_empty() { [] } else { [Risk { rule: :carriers, stops }] }
   expect risks_in(readings_with(pattern), four_stops) == expected
+}
+
+// `stops` has a bit for each stop with a condition, and `stays` for each that has to be a stay.
+fn conditions_for(stops: Number, stays: Number) -> List<Condition> {
+  var conditions = List<Condition>()
+  for bit, at in four_stops {
+    if (stops >> bit) % 2 == 1 {
+      conditions.push(Condition { at, is_stay: (stays >> bit) % 2 == 1 })
+    }
+  }
+
+  conditions
+}
+
+test "the conditions are the fewest, then the earliest, and then prefer connections" (
+  drawn: Pattern,
+  ignored: Number,
+) {
+  pattern = ignoring(ignored, drawn)
+  var enough = List<List<Condition>>()
+  for stops in 0..16 {
+    for stays in 0..16 {
+      if every number in 0..16 { (number & stops) != (stays & stops) or not pattern[number] } {
+        enough.push(conditions_for(stops, stays))
+      }
+    }
+  }
+
+  best = enough.min_by(
+    conditions => (
+      conditions.size,
+      conditions.map(one => one.at),
+      conditions.map(one => one.is_stay),
+    )
+  )
+  expect verdict_on(readings_with(pattern), [], four_stops) == match best {
+    none => :never_valid
+    some(conditions) => if conditions.is_empty() { :valid } else { :undecided(conditions) }
+  }
 }

@@ -2,7 +2,7 @@
 import printf
 import ./breaches { Breach, Rule }
 import ./journey
-import ./readings { Findings, Outline, Risk, Verdict }
+import ./readings { Condition, Findings, Outline, Risk, Verdict }
 import ./routing
 import ./trip { Stop, Trip }
 
@@ -20,6 +20,7 @@ pub table Label | word: Str {
   flagged       | "Flagged"
   broken        | "Broken"
   at_risk       | "At risk"
+  valid_if      | "Valid if"
   verdict       | "Result"
 }
 
@@ -114,7 +115,7 @@ fn verdict(program: Str, findings: Findings) -> Text {
     :valid => "valid for {program}"
     :broken => "not valid for {program}, {findings.broken.size.with_noun("rule", "rules")} broken"
     :never_valid => "not valid for {program}, however its stops turn out"
-    :undecided => "undecided for {program}: check the landing dates and times"
+    :undecided(_) => "undecided for {program}: check the landing dates and times"
   }
 }
 
@@ -146,7 +147,9 @@ pub spec fn summarizes(lines: [Line], route: Trip, findings: Findings) -> Bool {
 fn summary(route: Trip, findings: Findings) -> List<Line> {
   require not findings.outlines.is_empty()
   claim summarizes(result, route, findings)
-  claim every line in result { line.label is not :flagged | :broken | :at_risk | :verdict }
+  claim every line in result {
+    line.label is not :flagged | :broken | :at_risk | :valid_if | :verdict
+  }
 
   stops = route.stops
   overland = stops.filter(stop => stop.changes_airport()).map(stop => stop.place())
@@ -193,7 +196,7 @@ pub spec fn ends_with_verdict(lines: [Line], given: Verdict) -> Bool {
   lines.last() is some(last) and last.label == :verdict and match given {
     :valid => last.value.starts_with("valid for ")
     :broken | :never_valid => last.value.starts_with("not valid for ")
-    :undecided => last.value.starts_with("undecided for ")
+    :undecided(_) => last.value.starts_with("undecided for ")
   }
 }
 
@@ -241,6 +244,15 @@ fn describe_risk(route: Trip, risk: Risk) -> Line {
   Line { label: :at_risk, value: "{risk.rule.name}: depends on {names}" }
 }
 
+fn describe_condition(route: Trip, condition: Condition) -> Text {
+  kind = if condition.is_stay { "stay" } else { "connection" }
+  "{name_stop(route.stops[condition.at])} is a {kind}"
+}
+
+fn describe_conditions(route: Trip, conditions: [Condition]) -> Text {
+  conditions.map(condition => describe_condition(route, condition)).join(" and ")
+}
+
 pub fn lines(route: Trip, findings: Findings, program: Str) -> List<Line> {
   require not findings.outlines.is_empty()
   claim summarizes(result, route, findings)
@@ -263,6 +275,10 @@ pub fn lines(route: Trip, findings: Findings, program: Str) -> List<Line> {
   report.append(flags(route))
   report.append(reasons(findings.broken, findings.assumed))
   report.append(findings.risks.map(risk => describe_risk(route, risk)))
+  if findings.verdict is :undecided(conditions) {
+    report.push(Line { label: :valid_if, value: describe_conditions(route, conditions) })
+  }
+
   report.push(Line { label: :verdict, value: verdict(program, findings) })
   report
 }
