@@ -671,15 +671,38 @@ fn jotted(hops: [Hop]) -> Text {
   "{text} {here}"
 }
 
-// A hop that gets the routing refused is passed over, so that long routings are checked too.
+// A hop that gets the routing refused is passed over, so that long routings are checked too. So is
+// one that makes a fourth unsettled stop, since each of those doubles the time that this takes.
 test "any standard routing gives the same report, without the flags" (drawn: List<Hop>) {
   world = samples.world()
   award = rules.parse(rules_file.utf8_lossy(), world)
   var hops = List<Hop>()
   for hop in drawn {
-    first = judge(routing.parse(jotted(hops + [hop])), world, award) catch _ { continue }
+    flights = routing.parse(jotted(hops + [hop])) catch _ { continue }
+    flown = legs.of(flights, world) catch _ { continue }
+    if Trip(flown, award.max_connection()).unsettled_stops().size > 3 { continue }
+    first = judge(flights, world, award) catch _ { continue }
     hops.push(hop)
     expect judge(routing.parse(first.lines[0].value), world, award)
       == Outcome { ..first, lines: first.lines.filter(line => line.label != :flagged) }
+  }
+}
+
+fn without_marks(outcome: Outcome) -> Outcome {
+  Outcome { ..outcome, lines: outcome.lines.filter(line => line.label is not :routing | :flagged) }
+}
+
+// Each hop has its other mark. There are few, since each unsettled stop doubles the readings.
+type MovedMarks = List<(Hop, Bool)> where it.size <= 10
+
+test "moving any routing's marks changes only its Routing and Flagged lines" (drawn: MovedMarks) {
+  world = samples.world()
+  award = rules.parse(rules_file.utf8_lossy(), world)
+  var hops = List<Hop>(), moved = List<Hop>()
+  for (hop, is_marked) in drawn {
+    first = judge(routing.parse(jotted(hops + [hop])), world, award) catch _ { continue }
+    hops.push(hop)
+    moved.push(Hop { ..hop, is_marked })
+    expect without_marks(judge(routing.parse(jotted(moved)), world, award)) == without_marks(first)
   }
 }

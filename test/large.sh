@@ -1,5 +1,6 @@
 #!/bin/sh
-# Checks a routing of 100,000 flights, against a file that has every three-letter code.
+# Checks a routing of 100,000 flights, against a file that has every three-letter code. Then
+# checks all 1,024 readings of a shorter one, which has the most unsettled stops that are allowed.
 set -eu
 
 awk 'BEGIN {
@@ -30,3 +31,22 @@ grep -q '^Stopovers:   4999: ' out
 test "$(grep -c '^Flagged:' out)" = 95000
 test "$(grep -c '^Broken:' out)" = 100001
 grep -qx 'Result:      not valid for P, 2 rules broken' out
+
+# Each of the first 10 flights has a day to itself, so that the stop after it is unsettled.
+awk 'BEGIN {
+  for (n = 0; n < 2010; n++) {
+    date = n < 10 ? sprintf("%dMAY2027", n + 1) : sprintf("11MAY%d", 2027 + int((n - 10) / 20))
+    printf "%s BA %s\n", n % 2 ? "ZZZ" : "AAA", date
+  }
+  print "AAA"
+}' > routing
+
+# The 99 years in between use up the stopovers. One stay at ZZZ is free, as the turnaround.
+echo '{"program": "P", "max_connection_hours": 24, "max_stopovers": 99}' > rules.json
+
+code=0
+"$PROGRAM" --airports airports.csv --rules rules.json < routing > out || code=$?
+test "$code" = 4
+grep -q '^Stopovers:   99: ' out
+grep -q '^Unsettled:   10: ' out
+test "$(grep '^Valid if:' out | grep -o 'is a connection' | wc -l)" -eq 9
