@@ -3,7 +3,7 @@
 // itself. It does use `classify`, whose own claims say what it returns.
 import ./breaches { Rule }
 import ./journey { classify }
-import ./readings { Condition, Outline, Verdict }
+import ./readings { Condition, Findings, Outline, Verdict }
 import ./rule_meanings { is_broken }
 import ./rules { Rules }
 import ./trip { Stop, Trip }
@@ -18,6 +18,7 @@ pub spec fn is_reading_of(reading: Trip, route: Trip) -> Bool {
 }
 
 pub spec fn breaks(rule: Rule, award: Rules, reading: Trip) -> Bool {
+  opaque
   is_broken(rule, award, reading, classify(reading))
 }
 
@@ -92,4 +93,15 @@ pub spec fn are_certain_stopovers(listed: [Size], route: Trip) -> Bool {
       if is_reading_of(reading, route) { stops_over_at(at, reading) }
     }
   }
+}
+
+pub spec fn are_findings_for(findings: Findings, award: Rules, route: Trip) -> Bool {
+  are_outlines_of(findings.outlines, route)
+    and are_certain_stopovers(findings.stopovers, route)
+    and (every rule: Rule {
+      (any breach in findings.broken { breach.rule == rule }) == always_breaks(rule, award, route)
+        and (any risk in findings.risks { risk.rule == rule })
+          == (may_break(rule, award, route) and not always_breaks(rule, award, route))
+    })
+    and is_verdict_on(findings.verdict, award, route)
 }

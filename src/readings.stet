@@ -1,9 +1,12 @@
 // Checks every reading of a trip, to find what's certain. A reading takes each unsettled stop as a
 // connection or a stay.
+part reading_proofs
+
 import ./breaches { Breach, Rule }
 import ./journey { Journey }
+import ./reading_meanings as meanings { is_reading_of }
 import ./rules { Rules }
-import ./trip { Trip }
+import ./trip { Trip, are_unsettled_stops }
 
 const max_unsettled = 10
 
@@ -42,6 +45,8 @@ pub data Findings {
 data Checked { found: Journey, broken: List<Breach> }
 
 fn check(award: Rules, reading: Trip) -> Checked {
+  claim result.is_of(reading, award)
+
   found = journey.classify(reading)
   Checked { broken: breaches.find(award, reading, found), found }
 }
@@ -67,8 +72,24 @@ fn Reading.meets(self, conditions: [Condition]) -> Bool {
 
 // At the first stop where two subsets differ, the one without it comes first.
 fn subsets(stops: [Size]) -> List<List<Size>> {
+  claim result.size > 0 and result[0].is_empty()
+  claim every subset in result {
+    every at in subset { stops.has(at) }
+  }
+
+  claim every wanted: List<Size> { result.has(stops.filter(at => wanted.has(at))) }
+
   var chosen: List<List<Size>> = [[]]
-  for at in stops {
+  for done, at in stops {
+    invariant chosen.size > 0 and chosen[0].is_empty()
+    invariant every subset in chosen {
+      every seen in subset { stops.has(seen) }
+    }
+
+    invariant every wanted: List<Size> {
+      chosen.has(stops[..done].filter(seen => wanted.has(seen)))
+    }
+
     chosen = chosen.flat_map(earlier => [earlier, earlier + [at]])
   }
 
@@ -81,10 +102,35 @@ fn reasons_lacking(breach: Breach, others: [Breach]) -> List<(Rule, Text)> {
 }
 
 fn outlines_of(readings: [Reading]) -> List<Outline> {
+  claim every outline: Outline {
+    result.has(outline) == any reading in readings { reading.outline == outline }
+  }
+
   var outlines = List<Outline>()
   for reading in readings { outlines.push_unique(reading.outline) }
   outlines.sort_by(outline => outline.turnaround else -1)
   outlines
+}
+
+// The first reading has just the settled stays, and each is a stopover unless a reading turns
+// there.
+fn certain_stopovers(first: Journey, outlines: [Outline]) -> List<Size> {
+  claim result
+    == first.stopovers.filter(at => every outline in outlines { outline.turnaround != at })
+
+  first.stopovers.filter(at => outlines.all(outline => outline.turnaround != at))
+}
+
+fn certain_breaches(take broken: List<Breach>, readings: [Reading]) -> List<Breach> {
+  claim every breach in result { (old broken).has(breach) }
+  claim every rule: Rule {
+    (any breach in result { breach.rule == rule })
+      == ((any breach in old broken { breach.rule == rule })
+        and every reading in readings { reading.breaks(rule) })
+  }
+
+  broken.retain(breach => readings.all(reading => reading.breaks(breach.rule)))
+  broken
 }
 
 // In the order of `subsets`, the nth reading that stays at a stop differs only there from the nth
@@ -101,6 +147,12 @@ fn is_at_risk(rule: Rule, readings: [Reading]) -> Bool {
 }
 
 fn risks_in(readings: [Reading], unsettled: [Size]) -> List<Risk> {
+  claim every rule: Rule {
+    (any risk in result { risk.rule == rule })
+      == ((any one in readings { one.breaks(rule) })
+        and any other in readings { not other.breaks(rule) })
+  }
+
   Rule.all
     .filter(rule => is_at_risk(rule, readings))
     .map(rule => Risk { rule, stops: unsettled.filter(at => depends_on(rule, at, readings)) })
@@ -109,6 +161,10 @@ fn risks_in(readings: [Reading], unsettled: [Size]) -> List<Risk> {
 // Tries the fewest stops first, then the earliest, and then connections before stays. Conditions
 // that are enough are met by a valid reading with no other stays, so only those readings are tried.
 fn fewest_conditions(valid: [Reading], invalid: [Reading], unsettled: [Size]) -> List<Condition> {
+  claim every condition in result { unsettled.has(condition.at) }
+  claim any reading in valid { reading.meets(result) }
+  claim every reading in invalid { not reading.meets(result) }
+
   for stops in subsets(unsettled).sorted_by(stops => (stops.size, stops[..])) {
     for reading in valid {
       if not reading.stays.all(at => stops.has(at)) { continue }
@@ -121,6 +177,8 @@ fn fewest_conditions(valid: [Reading], invalid: [Reading], unsettled: [Size]) ->
 }
 
 fn verdict_on(readings: [Reading], broken: [Breach], unsettled: [Size]) -> Verdict {
+  claim follows_from(result, readings, broken, unsettled)
+
   if not broken.is_empty() { return :broken }
   valid = readings.filter(reading => reading.is_valid())
   invalid = readings.filter(reading => not reading.is_valid())
@@ -129,24 +187,54 @@ fn verdict_on(readings: [Reading], broken: [Breach], unsettled: [Size]) -> Verdi
   :undecided(fewest_conditions(valid, invalid, unsettled))
 }
 
-pub fn check_all(award: Rules, route: Trip) -> Findings {
-  unsettled = route.unsettled_stops()
-  if unsettled.size > max_unsettled { fail TooManyUnsettled { count: unsettled.size } }
+// `first` is the reading that takes every unsettled stop as a connection.
+data Survey { first: Checked, readings: List<Reading>, assumed: Set<(Rule, Text)> }
 
-  // The first reading takes them all as connections. With none, that's the trip, which isn't
-  // copied.
+fn survey(award: Rules, route: Trip, unsettled: [Size]) -> Survey {
+  proved require are_unsettled_stops(unsettled, route)
+  claim are_all(result.readings, award, route)
+  claim any reading: Trip {
+    are_stays_of([], reading, route) and result.first.is_of(reading, award)
+  }
+
+  // A trip with no unsettled stop is its own reading, and needn't be copied.
   first = if unsettled.is_empty() { check(award, route) } else { check(award, route.reading([])) }
   var readings: List<Reading> = [Reading([], first)], assumed = Set<(Rule, Text)>()
-  for stays in subsets(unsettled)[1..] {
-    other = check(award, route.reading(stays))
-    readings.push(Reading(stays, other))
+  choices = subsets(unsettled)
+  for done in 1..choices.size {
+    invariant readings.size == done
+    invariant every at, kept in readings {
+      kept.stays == choices[at] and any reading: Trip { kept.stands_for(reading, award, route) }
+    }
+
+    other = check(award, route.reading(choices[done]))
+    readings.push(Reading(choices[done], other))
     for breach in first.broken { assumed.extend(reasons_lacking(breach, other.broken)) }
   }
 
+  proof none_is_left_out(readings, unsettled, award, route)
+  Survey { first, readings, assumed }
+}
+
+pub fn check_all(award: Rules, route: Trip) -> Findings {
+  claim fails == (route.stops.count(stop => stop.kind == :unsettled) > 10)
+  claim if succeeds { meanings.are_findings_for(result, award, route) }
+  claim if succeeds {
+    not result.outlines.is_empty()
+      and every breach in result.broken { not breach.reasons.is_empty() }
+  }
+
+  unsettled = route.unsettled_stops()
+  if unsettled.size > max_unsettled { fail TooManyUnsettled { count: unsettled.size } }
+
+  Survey { first, readings, assumed } = survey(award, route, unsettled)
   outlines = outlines_of(readings)
-  stopovers = first.found.stopovers.filter(at => outlines.all(outline => outline.turnaround != at))
-  var broken = take first.broken
-  broken.retain(breach => readings.all(reading => reading.breaks(breach.rule)))
+  stopovers = certain_stopovers(first.found, outlines)
+  proof stopovers_are_certain(stopovers, first.found, outlines, route)
+  broken = certain_breaches(take first.broken, readings)
+  risks = risks_in(readings, unsettled)
   verdict = verdict_on(readings, broken, unsettled)
-  Findings { outlines, stopovers, broken, assumed, risks: risks_in(readings, unsettled), verdict }
+  proof rules_go_by_readings(readings, award, route)
+  proof verdict_goes_by_readings(verdict, readings, broken, unsettled, award, route)
+  Findings { outlines, stopovers, broken, assumed, risks, verdict }
 }

@@ -88,16 +88,42 @@ fn describe_journey(route: Trip, outline: Outline) -> Text {
   text
 }
 
+fn either(choices: [Text]) -> Text {
+  claim if choices.size == 1 { result == choices[0] }
+  claim choices.is_empty() or result.starts_with(choices[0])
+
+  choices.join("; or ")
+}
+
 fn describe_journeys(route: Trip, outlines: [Outline]) -> Text {
+  claim outlines.is_empty() or gives_kind(result, outlines[0].kind)
+
   var journeys = List<Text>()
-  for outline in outlines { journeys.push_unique(describe_journey(route, outline)) }
-  journeys.join("; or ")
+  for done, outline in outlines {
+    invariant journeys.is_empty() == (done == 0)
+    invariant done == 0 or gives_kind(journeys[0], outlines[0].kind)
+
+    journeys.push_unique(describe_journey(route, outline))
+  }
+
+  either(journeys)
+}
+
+spec fn gives_turnaround(value: Str, route: Trip, outlines: [Outline]) -> Bool {
+  first = outlines.first() else return false
+  at = first.turnaround
+    else return value == "none" or (outlines.size > 1 and value.starts_with("none"))
+  route.stops.get(at) is some(stop) and value.starts_with(stop.arrival_airport)
 }
 
 fn describe_turnarounds(route: Trip, outlines: [Outline]) -> Text {
-  outlines
-    .map(outline => outline.turnaround.map(at => describe_stop(route.stops[at])) else "none")
-    .join("; or ")
+  claim outlines.is_empty() or gives_turnaround(result, route, outlines)
+
+  either(
+    outlines.map(
+      outline => outline.turnaround.map(at => describe_stop(route.stops[at])) else "none"
+    )
+  )
 }
 
 spec fn gives_count(value: Str, count: Int) -> Bool {
@@ -119,11 +145,6 @@ fn verdict(program: Str, findings: Findings) -> Text {
   }
 }
 
-spec fn gives_turnaround(value: Str, route: Trip, turnaround: Size?) -> Bool {
-  at = turnaround else return value == "none"
-  route.stops.get(at) is some(stop) and value.starts_with(stop.arrival_airport)
-}
-
 // The lines after the routing begin with the first outline's kind and turnaround, and the counts.
 pub spec fn summarizes(lines: [Line], route: Trip, findings: Findings) -> Bool {
   first = findings.outlines.first() else return false
@@ -133,7 +154,7 @@ pub spec fn summarizes(lines: [Line], route: Trip, findings: Findings) -> Bool {
   lines.size >= 7
     and (lines[1].label == :journey and gives_kind(lines[1].value, first.kind))
     and (lines[2].label == :turnaround
-      and gives_turnaround(lines[2].value, route, first.turnaround))
+      and gives_turnaround(lines[2].value, route, findings.outlines))
     and (lines[3].label == :segments and lines[3].value == "{route.legs.size} flown")
     and (lines[4].label == :overland and gives_count(lines[4].value, gaps))
     and (lines[5].label == :stopovers and gives_count(lines[5].value, findings.stopovers.size))
@@ -147,6 +168,7 @@ pub spec fn summarizes(lines: [Line], route: Trip, findings: Findings) -> Bool {
 fn summary(route: Trip, findings: Findings) -> List<Line> {
   require not findings.outlines.is_empty()
   claim summarizes(result, route, findings)
+  claim result[0] == Line { label: :routing, value: routing.format(route.standard_flights()) }
   claim every line in result {
     line.label is not :flagged | :broken | :at_risk | :valid_if | :verdict
   }
@@ -253,6 +275,20 @@ fn describe_conditions(route: Trip, conditions: [Condition]) -> Text {
   conditions.map(condition => describe_condition(route, condition)).join(" and ")
 }
 
+fn doubts(route: Trip, findings: Findings) -> List<Line> {
+  claim every line in result { line.label is :at_risk | :valid_if }
+  claim every rule: Rule {
+    names_as_at_risk(result, rule) == any risk in findings.risks { risk.rule == rule }
+  }
+
+  var report = findings.risks.map(risk => describe_risk(route, risk))
+  if findings.verdict is :undecided(conditions) {
+    report.push(Line { label: :valid_if, value: describe_conditions(route, conditions) })
+  }
+
+  report
+}
+
 pub fn lines(route: Trip, findings: Findings, program: Str) -> List<Line> {
   require not findings.outlines.is_empty()
   claim summarizes(result, route, findings)
@@ -272,14 +308,22 @@ pub fn lines(route: Trip, findings: Findings, program: Str) -> List<Line> {
   claim result[0] == Line { label: :routing, value: routing.format(route.standard_flights()) }
 
   var report = summary(route, findings)
+  prove report.filter(line => line.label == :flagged).is_empty()
+  prove report.count(line => line.label == :broken) == 0
   report.append(flags(route))
+  prove flags_wrong_marks(report, route)
+  prove report.count(line => line.label == :broken) == 0
+  spec flagged = report.filter(line => line.label == :flagged)
   report.append(reasons(findings.broken, findings.assumed))
-  report.append(findings.risks.map(risk => describe_risk(route, risk)))
-  if findings.verdict is :undecided(conditions) {
-    report.push(Line { label: :valid_if, value: describe_conditions(route, conditions) })
-  }
-
+  prove identical(report.filter(line => line.label == :flagged), flagged)
+  prove report.count(line => line.label == :broken)
+    == findings.broken.sum(breach => breach.reasons.size)
+  report.append(doubts(route, findings))
+  prove identical(report.filter(line => line.label == :flagged), flagged)
+  prove report.count(line => line.label == :broken)
+    == findings.broken.sum(breach => breach.reasons.size)
   report.push(Line { label: :verdict, value: verdict(program, findings) })
+  prove identical(report.filter(line => line.label == :flagged), flagged)
   report
 }
 

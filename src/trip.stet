@@ -2,6 +2,7 @@
 import time
 import ./airports { City }
 import ./legs { Leg, Window }
+import ./reading_meanings { is_reading_of }
 import ./routing
 
 // How long a stop lasts. The two differ if a flight beside it has no times.
@@ -172,8 +173,16 @@ pub fn Trip.origin(self) -> read City { @legs[0].origin }
 
 pub fn Trip.end(self) -> read City { @legs[@legs.size - 1].destination }
 
+pub spec fn are_unsettled_stops(listed: [Size], route: Trip) -> Bool {
+  (every at in listed { at < route.stops.size })
+    and every at, stop in route.stops { listed.has(at) == (stop.kind == :unsettled) }
+}
+
 // Returns the positions of the unsettled stops, in order.
 pub fn Trip.unsettled_stops(self) -> List<Size> {
+  claim are_unsettled_stops(result, self)
+  claim result.size == @stops.count(stop => stop.kind == :unsettled)
+
   var unsettled = List<Size>()
   for at, stop in @stops {
     if stop.kind == :unsettled { unsettled.push(at) }
@@ -184,6 +193,11 @@ pub fn Trip.unsettled_stops(self) -> List<Size> {
 
 // Returns the trip with its unsettled stops taken as stays if they're listed, or else connections.
 pub fn Trip.reading(self, stays: [Size]) -> Trip {
+  claim is_reading_of(result, self)
+  claim every at, stop in @stops {
+    if stop.kind == :unsettled { (result.stops[at].kind == :stay) == stays.has(at) }
+  }
+
   var stops = copy @stops
   for at, edit stop in stops {
     if stop.kind == :unsettled {

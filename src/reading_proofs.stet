@@ -1,0 +1,179 @@
+// Why what's found from the list of readings is true of every reading that there is.
+part of readings
+
+spec fn Checked.is_of(self, reading: Trip, award: Rules) -> Bool {
+  (journey.classify(reading) returns _)
+    and identical(@found, journey.classify(reading))
+    and (every breach in @broken { not breach.reasons.is_empty() })
+    and every rule: Rule {
+      (any breach in @broken { breach.rule == rule }) == meanings.breaks(rule, award, reading)
+    }
+}
+
+spec fn are_stays_of(stays: [Size], reading: Trip, route: Trip) -> Bool {
+  is_reading_of(reading, route) and every at, stop in route.stops {
+    if stop.kind == :unsettled { (reading.stops[at].kind == :stay) == stays.has(at) }
+  }
+}
+
+spec fn Reading.stands_for(self, reading: Trip, award: Rules, route: Trip) -> Bool {
+  are_stays_of(@stays, reading, route)
+    and (journey.classify(reading) returns _)
+    and meanings.has_outline(reading, @outline)
+    and every rule: Rule { @broken.has(rule) == meanings.breaks(rule, award, reading) }
+}
+
+// Each of these stands for a reading of the trip, and no reading is left out.
+spec fn are_all(readings: [Reading], award: Rules, route: Trip) -> Bool {
+  not readings.is_empty()
+    and (every kept in readings {
+      any reading: Trip { kept.stands_for(reading, award, route) }
+    })
+    and every reading: Trip {
+      if is_reading_of(reading, route) {
+        any kept in readings { kept.stands_for(reading, award, route) }
+      }
+    }
+}
+
+proof fn stays_fix_a_reading(stays: [Size], one: Trip, other: Trip, route: Trip) {
+  require are_stays_of(stays, one, route) and are_stays_of(stays, other, route)
+  claim identical(one, other)
+
+  prove every at, stop in one.stops { identical(stop, other.stops[at]) }
+  prove identical(one.stops, other.stops)
+}
+
+proof fn none_is_left_out(readings: [Reading], unsettled: [Size], award: Rules, route: Trip) {
+  require are_unsettled_stops(unsettled, route) and not readings.is_empty()
+  require every kept in readings {
+    any reading: Trip { kept.stands_for(reading, award, route) }
+  }
+
+  require every wanted: List<Size> {
+    any kept in readings { kept.stays == unsettled.filter(at => wanted.has(at)) }
+  }
+
+  claim are_all(readings, award, route)
+
+  prove every reading: Trip {
+    if is_reading_of(reading, route) {
+      any kept in readings { kept.stands_for(reading, award, route) }
+    }
+  } by {
+    wanted = unsettled.filter(at => reading.stops[at].kind == :stay)
+    stays = unsettled.filter(at => wanted.has(at))
+    prove are_stays_of(stays, reading, route)
+    prove any kept in readings { kept.stays == stays }
+    prove every other: Trip {
+      if are_stays_of(stays, other, route) { identical(other, reading) }
+    } by {
+      stays_fix_a_reading(stays, other, reading, route)
+    }
+  }
+}
+
+proof fn rules_go_by_readings(readings: [Reading], award: Rules, route: Trip) {
+  require are_all(readings, award, route)
+  claim every rule: Rule {
+    meanings.always_breaks(rule, award, route) == every kept in readings { kept.breaks(rule) }
+  }
+
+  claim every rule: Rule {
+    meanings.may_break(rule, award, route) == any kept in readings { kept.breaks(rule) }
+  }
+}
+
+proof fn stopovers_are_certain(listed: [Size], first: Journey, outlines: [Outline], route: Trip) {
+  require meanings.are_outlines_of(outlines, route)
+  require every reading: Trip {
+    if is_reading_of(reading, route) { journey.classify(reading) returns _ }
+  }
+
+  require any reading: Trip {
+    are_stays_of([], reading, route) and identical(first, journey.classify(reading))
+  }
+
+  require listed
+    == first.stopovers.filter(at => every outline in outlines { outline.turnaround != at })
+  claim meanings.are_certain_stopovers(listed, route)
+
+  prove every at: Size {
+    first.stopovers.has(at)
+      == (at < route.stops.size and route.stops[at].kind == :stay and first.turnaround != at)
+  }
+
+  prove outlines.has(Outline { turnaround: first.turnaround, kind: first.kind })
+  prove every i in 1..first.stopovers.size { first.stopovers[i - 1] < first.stopovers[i] }
+  prove every i in 1..listed.size { listed[i - 1] < listed[i] }
+  prove every reading: Trip {
+    if is_reading_of(reading, route) {
+      every at in listed { meanings.stops_over_at(at, reading) }
+    }
+  } by {
+    found = journey.classify(reading)
+    prove outlines.has(Outline { turnaround: found.turnaround, kind: found.kind })
+  }
+}
+
+spec fn follows_from(
+  verdict: Verdict,
+  readings: [Reading],
+  broken: [Breach],
+  unsettled: [Size],
+) -> Bool {
+  match verdict {
+    :broken => not broken.is_empty()
+    :valid => broken.is_empty() and every kept in readings { kept.is_valid() }
+    :never_valid => broken.is_empty() and every kept in readings { not kept.is_valid() }
+    :undecided(conditions) => broken.is_empty()
+      and (any kept in readings { not kept.is_valid() })
+      and (every condition in conditions { unsettled.has(condition.at) })
+      and (any kept in readings { kept.meets(conditions) })
+      and every kept in readings {
+        if kept.meets(conditions) { kept.is_valid() }
+      }
+  }
+}
+
+proof fn verdict_goes_by_readings(
+  verdict: Verdict,
+  readings: [Reading],
+  broken: [Breach],
+  unsettled: [Size],
+  award: Rules,
+  route: Trip,
+) {
+  require are_all(readings, award, route) and are_unsettled_stops(unsettled, route)
+  require follows_from(verdict, readings, broken, unsettled)
+  require every rule: Rule {
+    (any breach in broken { breach.rule == rule }) == meanings.always_breaks(rule, award, route)
+  }
+
+  claim meanings.is_verdict_on(verdict, award, route)
+
+  prove every kept in readings {
+    every reading: Trip {
+      if kept.stands_for(reading, award, route) {
+        kept.is_valid() == meanings.is_valid(award, reading)
+      }
+    }
+  }
+
+  prove meanings.is_always_valid(award, route) == every kept in readings { kept.is_valid() }
+  prove meanings.may_be_valid(award, route) == any kept in readings { kept.is_valid() }
+  prove broken.is_empty() or meanings.always_breaks(broken[0].rule, award, route)
+  prove broken.is_empty() or not meanings.may_be_valid(award, route)
+
+  if verdict is :undecided(conditions) {
+    prove every kept in readings {
+      every reading: Trip {
+        if kept.stands_for(reading, award, route) {
+          kept.meets(conditions) == meanings.meets(reading, conditions)
+        }
+      }
+    }
+
+    prove meanings.are_enough(conditions, award, route)
+  }
+}
