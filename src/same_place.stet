@@ -17,20 +17,23 @@ spec fn fly_between_same_cities(one: [Flight], other: [Flight], world: Airports)
   }
 }
 
-// Both routings have the same kind, turnaround, stopovers and open ends.
+// In each reading, both routings have the same kind, turnaround, stopovers and open ends.
 pub proof fn another_airport_changes_nothing(
   typed: [Flight],
   swapped: [Flight],
   world: Airports,
   max_connection: Duration,
+  stays: [Size],
 ) {
   require not typed.is_empty() and fly_between_same_cities(typed, swapped, world)
   claim if legs.of(typed, world) returns flown
       and Trip(flown, max_connection) returns route
-      and classify(route) returns found
+      and route.reading(stays) returns reading
+      and classify(reading) returns found
       and legs.of(swapped, world) returns other_flown
       and Trip(other_flown, max_connection) returns other_route
-      and classify(other_route) returns other_found {
+      and other_route.reading(stays) returns other_reading
+      and classify(other_reading) returns other_found {
     identical(found, other_found)
   }
 
@@ -38,8 +41,11 @@ pub proof fn another_airport_changes_nothing(
   if legs.of(typed, world) returns flown
       and Trip(flown, max_connection) returns route
       and legs.of(swapped, world) returns other_flown
-      and Trip(other_flown, max_connection) returns other_route {
-    journeys_are_alike(route, other_route)
+      and Trip(other_flown, max_connection) returns other_route
+      and route.reading(stays) returns reading
+      and other_route.reading(stays) returns other_reading {
+    prove are_trips_alike(route, other_route)
+    journeys_are_alike(reading, other_reading)
   }
 }
 
