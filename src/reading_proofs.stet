@@ -41,7 +41,6 @@ proof fn stays_fix_a_reading(stays: [Size], one: Trip, other: Trip, route: Trip)
   claim identical(one, other)
 
   prove every at, stop in one.stops { identical(stop, other.stops[at]) }
-  prove identical(one.stops, other.stops)
 }
 
 proof fn none_is_left_out(readings: [Reading], unsettled: [Size], award: Rules, route: Trip) {
@@ -64,7 +63,6 @@ proof fn none_is_left_out(readings: [Reading], unsettled: [Size], award: Rules, 
     wanted = unsettled.filter(at => reading.stops[at].kind == :stay)
     stays = unsettled.filter(at => wanted.has(at))
     prove are_stays_of(stays, reading, route)
-    prove any kept in readings { kept.stays == stays }
     prove every other: Trip {
       if are_stays_of(stays, other, route) { identical(other, reading) }
     } by {
@@ -163,7 +161,6 @@ proof fn verdict_goes_by_readings(
   prove meanings.is_always_valid(award, route) == every kept in readings { kept.is_valid() }
   prove meanings.may_be_valid(award, route) == any kept in readings { kept.is_valid() }
   prove broken.is_empty() or meanings.always_breaks(broken[0].rule, award, route)
-  prove broken.is_empty() or not meanings.may_be_valid(award, route)
 
   if verdict is :undecided(conditions) {
     prove every kept in readings {

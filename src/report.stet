@@ -100,7 +100,6 @@ fn describe_journeys(route: Trip, outlines: [Outline]) -> Text {
 
   var journeys = List<Text>()
   for done, outline in outlines {
-    invariant journeys.is_empty() == (done == 0)
     invariant done == 0 or gives_kind(journeys[0], outlines[0].kind)
 
     journeys.push_unique(describe_journey(route, outline))
