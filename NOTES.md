@@ -1,9 +1,10 @@
 # Notes
 
 ## Open questions about the spec
-- Two unsettled stops have the same name if they share a place and an onward date, as they can under
-  a 4-hour limit. `At risk` and `Valid if` then don't say which is meant. Should they be numbered?
-  For now they're named as the ticket says.
+- The standard routing is meant to give the year on its first date only. But without its year,
+  `JFK BA 01MAR27 LHR BA 10MAR28 JFK` would come home in 2027, against rules 7 and 10. So a later
+  date keeps its year just when it would be read as another date, or refused, without it. Is that
+  what's wanted?
 
 ## Rules that must always hold
 1. Travel overland is never counted as a flown segment.
@@ -22,6 +23,9 @@
 11. I'm told "valid" exactly when every reading is valid, and "not valid" exactly when none is.
 12. Every reading that meets `Valid if` is valid.
 13. Moving my x marks changes only the `Routing` and `Flagged` lines.
+14. Leaving years out gives me the same report and exit code as writing in the years that README.md's
+    rule gives.
+15. An answer never depends on the day that I ask.
 
 ## Other rules
 - The spec's "airport zones" are both award zones and time zones, so the airports file gives both.
@@ -30,7 +34,11 @@
   York to Boston, where `JFK`, `xLHR`, `JFK` is a round trip to London.
 - A settled connection's missing x is a contradicting mark. No flag counts as a broken rule.
 - Only a gap at the turnaround makes a trip open-ended. The rules can limit the others.
-- A two-digit year is in the 2000s. A date with no year is refused.
+- A two-digit year is in the 2000s. A year that's left out may be any, so `05JAN` after `28DEC99` is
+  in 2100. It's refused if it would be before the year 0 or after 9999.
+- Twelve months that begin on 29 February run to the end of the next 28 February.
+- A word that's no date in either form, such as `10MRA` or `31APR27`, is refused with the same
+  message wherever it is, whose example has a year.
 - An x on the first or last airport, a gap that isn't between two flights, and a flight from an
   airport to itself are refused. A gap from an airport to itself is dropped.
 - An x on either side of a gap marks the whole stop. The standard routing puts it on the first.
