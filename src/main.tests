@@ -34,7 +34,9 @@ test "the routing is one argument, several, or standard input" with scenarios {
 test "a routing that can't be read exits with 2" with scenarios {
   with_tool(() => {
     expect check("JFK BA 01MAR LHR")
-      == refusal(`expected a date with its year, such as 01MAR27, but found "01MAR"`)
+      == refusal(`the first date needs its year, as in 01MAR27, but found "01MAR"`)
+    expect check("JFK BA 29FEB27 LHR")
+      == refusal(`expected a date with its year, such as 01MAR27, but found "29FEB27"`)
     expect check("") == refusal("expected an airport, such as LHR, but the routing ends")
     expect check("", input: [0xff]) == refusal("the routing isn't UTF-8 text")
   })
@@ -179,6 +181,19 @@ test "each refusal of a routing names what's wrong" with scenarios {
       "JFK-LHR lands before it leaves: if it lands on a later date, add +1 or +2",
     ),
     ("JFK BA 01MAR27+1 LHR BA 01MAR27 CDG", "LHR-CDG leaves before the previous flight lands"),
+    (
+      "JFK BA 01MAR LHR BA 10MAR27 JFK",
+      `the first date needs its year, as in 01MAR27, but found "01MAR"`,
+    ),
+    (
+      "JFK BA 20FEB27 LHR BA 29FEB JFK",
+      `there's no "29FEB" in the twelve months from the day before 20FEB27`,
+    ),
+    ("JFK BA 01MAR27 LHR BA 28MAR 0130-0500 CDG", "the clocks at LHR skip that time on 28MAR27"),
+    (
+      "JFK BA 10MAR27 LHR BA 09MAR JFK",
+      "LHR-JFK leaves before the previous flight lands: JFK-LHR takes at least 288 minutes",
+    ),
   )
   with_tool(() => { expect check(typed) == refusal(message) })
 }

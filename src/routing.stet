@@ -1,6 +1,6 @@
 // The notation that agents write, such as
 //
-//     JFK BA178 01MAR27 1830-0630+1 xLHR BA304 02MAR27 CDG // FCO AZ 20MAR27 JFK
+//     JFK BA178 01MAR27 1830-0630+1 xLHR BA304 02MAR CDG // FCO AZ 20MAR JFK
 //
 // This module knows how a routing is spelled, and nothing about the airports in it.
 import time
@@ -42,6 +42,8 @@ pub type SyntaxError =
   | mark_at_end(Text)
   | gap_at_end
   | flight_to_itself(Text)
+  | needs_year(Text)
+  | no_such_date(word: Text, previous: time.Date)
 
 pub fn SyntaxError.message(self) -> Text {
   match self {
@@ -50,6 +52,9 @@ pub fn SyntaxError.message(self) -> Text {
     :mark_at_end(airport) => "{airport} is marked x, but isn't between two flights"
     :gap_at_end => "an overland gap has to be between two flights"
     :flight_to_itself(airport) => "a flight can't go from {airport} to {airport}"
+    :needs_year(word) => "the first date needs its year, as in 01MAR27, but found \"{word}\""
+    :no_such_date(word, previous) =>
+      "there's no \"{word}\" in the twelve months from the day before {format_date(previous)}"
   }
 }
 
@@ -102,10 +107,23 @@ fn Words.carrier(edit self) -> (CarrierCode, Text) {
   (carrier, number[first_kept..])
 }
 
-fn Words.schedule(edit self) -> Schedule {
-  date_word = @next(:date)
-  (date_text, date_shift) = split_day_shift(date_word)
-  date = parse_date(date_text) else fail SyntaxError.unexpected(:date, date_word)
+// Returns a date and any day mark on it. `previous` is the previous flight's date, if there is one.
+fn Words.date(edit self, previous: time.Date?) -> (time.Date, DayShift?) {
+  word = @next(:date)
+  (text, day_shift) = split_day_shift(word)
+  date = match parse_date(text) else fail SyntaxError.unexpected(:date, word) {
+    :with_year(given) => given
+    :without_year(month, day) => {
+      before = previous else fail SyntaxError.needs_year(word)
+      date_following(before, month, day) else fail SyntaxError.no_such_date(word, before)
+    }
+  }
+
+  (date, day_shift)
+}
+
+fn Words.schedule(edit self, previous: time.Date?) -> Schedule {
+  (date, date_shift) = @date(previous)
   if date_shift is not none { return Schedule { date, day_shift: date_shift } }
 
   has_times = @peek() is some(word) and word.get(0) is some(first) and first.is_digit()
@@ -131,17 +149,33 @@ fn month_code(month: time.Month) -> Text {
   time.month_names[month - 1].first_bytes(3).upper_ascii()
 }
 
-// Reads 1MAR27, 01MAR27, 01MAR2027 or 2027-03-01.
-fn parse_date(text: Str) -> time.Date? {
-  if text.has('-') { return time.Date.parse(text) }
+type WrittenDate = with_year(time.Date) | without_year(month: time.Month, day: Int)
+
+// Reads 1MAR27, 01MAR27, 01MAR2027, 2027-03-01, 1MAR or 01MAR.
+fn parse_date(text: Str) -> WrittenDate? {
+  if text.has('-') { return WrittenDate.with_year(try time.Date.parse(text)) }
   for month in 1..=12 {
-    (day, some(year)) = text.cut_text(month_code(month)) else continue
-    if day.size > 2 or year.size is not 2 | 4 { return none }
+    (digits, some(year)) = text.cut_text(month_code(month)) else continue
+    if digits.size > 2 or year.size is not 0 | 2 | 4 { return none }
+    day = try digits.parse_digits(10)
+    if year.is_empty() { return WrittenDate.without_year(month, day) }
     century = if year.size == 2 { 2000 } else { 0 }
-    return time.Date.of(century + try year.parse_digits(10), month, try day.parse_digits(10))
+    return WrittenDate.with_year(try time.Date.of(century + try year.parse_digits(10), month, day))
   }
 
   none
+}
+
+// Finds a day and month in the twelve months that begin on the day before `previous`. They begin
+// that early because a flight over the date line can land the day before it left.
+fn date_following(previous: time.Date, month: time.Month, day: Int) -> time.Date? {
+  // This isn't a Date, since the calendar's first day has none before it.
+  (year, start) = match previous.plus_days(-1) {
+    some(eve) => (Int(eve.year), (Int(eve.month), Int(eve.day)))
+    none => (-1, (12, 31))
+  }
+
+  time.Date.of(if (Int(month), day) >= start { year } else { year + 1 }, month, day)
 }
 
 fn parse_times(text: Str) -> Times? {
@@ -171,7 +205,7 @@ pub fn parse(text: Str) -> List<Flight> {
 
   loop {
     (carrier, number) = words.carrier()
-    schedule = words.schedule()
+    schedule = words.schedule(flights.last()?.schedule.date)
     (destination, is_marked) = words.airport()
     if destination == origin { fail SyntaxError.flight_to_itself(origin) }
     flights.push(Flight { origin, destination, carrier, number, schedule, follows_x })

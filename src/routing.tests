@@ -68,9 +68,92 @@ test "a routing that can't be read says why" {
   expect parse("JFK BA 01MAR27 JFK") fails :flight_to_itself("JFK")
 }
 
-test "a date has to exist, and have its year" {
-  date = each("01MAR", "29FEB27", "00MAR27", "MAR27", "01MAR027", "2027-13-01", "01MAR27+10")
+test "a date has to exist" {
+  date = each("29FEB27", "00MAR27", "MAR27", "01MAR027", "2027-13-01", "01MAR27+10")
   expect parse("JFK BA {date} LHR") fails :unexpected(:date, _)
+}
+
+test "the first date needs its year" {
+  date = each("01MAR", "1MAR", "01MAR+1", "29FEB")
+  expect parse("JFK BA {date} LHR BA 10MAR27 JFK") fails :needs_year(_)
+}
+
+test "a later date needs its day and its month" {
+  date = each("MAR", "10", "10MRA", "010MAR", "+1MAR", "10MAR2", "10MAR+10", "03-10", "29FEB27")
+  expect parse("JFK BA 01MAR27 LHR BA {date} JFK") fails :unexpected(:date, _)
+}
+
+fn dates_in(text: Str) -> List<Text> { parse(text).map(flight => "{flight.schedule.date}") }
+
+test "a date with no year is in the twelve months from the day before the previous flight" {
+  (previous, date, expected) = each(
+    ("28DEC27", "05JAN", "2028-01-05"),
+    ("28DEC27", "28DEC", "2027-12-28"),
+    ("28DEC27", "27DEC", "2027-12-27"),
+    ("28DEC27", "26DEC", "2028-12-26"),
+    ("01MAR27", "5mar", "2027-03-05"),
+    ("01JAN28", "31DEC", "2027-12-31"),
+    ("01JAN28", "30DEC", "2028-12-30"),
+    ("01MAR27", "28FEB", "2027-02-28"),
+    ("02MAR27", "29FEB", "2028-02-29"),
+    ("01MAR28", "29FEB", "2028-02-29"),
+    ("01MAR28", "28FEB", "2029-02-28"),
+    ("28DEC99", "05JAN", "2100-01-05"),
+    ("01JAN0000", "30DEC", "0000-12-30"),
+    ("01JUN9999", "31DEC", "9999-12-31"),
+  )
+  expect dates_in("JFK BA {previous} LHR BA {date} JFK")[1] == expected
+}
+
+test "a date that those twelve months lack is refused" {
+  (previous, date) = each(
+    ("01MAR27", "31APR"),
+    ("01MAR27", "00MAR"),
+    ("01MAR27", "99MAR"),
+    ("01MAR27", "29FEB"),
+    ("02MAR28", "29FEB"),
+    ("01JUN99", "29FEB"),
+    ("01JAN0000", "31DEC"),
+    ("01JUN9999", "01JAN"),
+  )
+  expect parse("JFK BA {previous} LHR BA {date} JFK") fails :no_such_date(_, _)
+}
+
+test "a year comes from the previous departure, however that's written and whenever it lands" {
+  expect dates_in("JFK BA 1NOV27 LHR BA 1OCT+9 JFK BA 30SEP LHR//CDG AF 1MAY31 JFK BA 1APR LHR")
+    == ["2027-11-01", "2028-10-01", "2028-09-30", "2031-05-01", "2032-04-01"]
+}
+
+test "times and day marks follow a date with no year" {
+  ending = each("+1", "-1", "+0", " 1830-0630+1", " 18:30-21:15")
+  expect parse("JFK BA 01MAR27 LHR BA 10MAR{ending} JFK")
+    == parse("JFK BA 01MAR27 LHR BA 10MAR27{ending} JFK")
+}
+
+// The slow way to find a year: turns the calendar's pages until a year has gone by.
+fn twelve_months_from(start: time.Date) -> List<time.Date> {
+  var dates = List<time.Date>(), date = start
+  while (date.year - 1, date.month, date.day) < (start.year, start.month, start.day) {
+    dates.push(date)
+    date = date.plus_days(1) else break
+  }
+
+  dates
+}
+
+test "leaving out a year is the same as writing in the one on the calendar" (days: u16) {
+  start = time.Date.from_day_number(days)
+  previous = start.plus_days(1) else panic("it's far from the calendar's end")
+  calendar = twelve_months_from(start)
+  for at, month in "JAN FEB MAR APR MAY JUN JUL AUG SEP OCT NOV DEC".words().list() {
+    for day in [1, start.day - 1, start.day, start.day + 1, 29, 31] {
+      short = "JFK BA {previous} LHR BA {day}{month} JFK"
+      match calendar.first_where(date => date.month == at + 1 and date.day == day) {
+        some(date) => expect parse(short) == parse("JFK BA {previous} LHR BA {date} JFK")
+        none => expect parse(short) fails :no_such_date(_, _)
+      }
+    }
+  }
 }
 
 test "times come as a pair" {

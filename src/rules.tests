@@ -31,6 +31,7 @@ test "a rule that's missing, misspelled, repeated or out of range is refused" {
     "",
     `, "max_connection_hours": 24, "carriers": ["ba"]`,
     `, "max_connection_hours": 24, "blackouts": [{"from": "2027-12-31", "to": "2027-01-01"}]`,
+    `, "max_connection_hours": 24, "blackouts": [{"from": "2027-12-20", "to": "03JAN"}]`,
     `, "max_connection_hours": 24, "journeys": ["return"]`,
     `, "max_connection_hours": -1`,
     `, "max_connection_hours": 24, "max_segment": 4`,
