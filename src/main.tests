@@ -47,7 +47,7 @@ test "an open jaw is reported in full" with scenarios {
     expect check("jfk ba178 1mar27 1830-0630+1 lhr ba304 2mar27 0845-1100 cdg//fco az 9mar27 ewr")
       == CommandResult {
         stdout: """
-          Routing:     JFK BA178 01MAR27 1830-0630+1 xLHR BA304 02MAR27 0845-1100 CDG // FCO AZ 09MAR27 EWR
+          Routing:     JFK BA178 01MAR27 1830-0630+1 xLHR BA304 02MAR 0845-1100 CDG // FCO AZ 09MAR EWR
           Journey:     open jaw from New York to Paris, back from Rome to New York
           Turnaround:  CDG // FCO (at least 6d 13h)
           Segments:    3 flown
@@ -68,7 +68,7 @@ test "every broken rule is listed, and the exit code is 1" with scenarios {
       == CommandResult {
         exit_code: 1,
         stdout: """
-          Routing:     JFK BA 01APR27 LHR // CDG AF 05APR27 FRA // FCO AZ 09APR27 DEL
+          Routing:     JFK BA 01APR27 LHR // CDG AF 05APR FRA // FCO AZ 09APR DEL
           Journey:     one way from New York to Delhi
           Turnaround:  none
           Segments:    3 flown
@@ -139,7 +139,7 @@ test "a round trip is reported in full, with bounds for lengths that aren't exac
     )
       == CommandResult {
         stdout: """
-          Routing:     EWR BA 01APR27+1 xLGW // LHR BA 02APR27 1500-1830 FCO AZ 09APR27 0900-1105 CDG AF 11APR27 1310-1530 JFK
+          Routing:     EWR BA 01APR27+1 xLGW // LHR BA 02APR 1500-1830 FCO AZ 09APR 0900-1105 CDG AF 11APR 1310-1530 JFK
           Journey:     round trip from New York to Rome
           Turnaround:  FCO (6d 14h 30m)
           Segments:    4 flown
@@ -158,6 +158,8 @@ test "the printed routing gives the same report, with nothing left to flag" with
     "jfk ba178 1mar27 18:30-06:30+1 lhr ba304 2027-03-02 0845-1100 cdg//x/fco lh 9mar2027 ewr",
     "hnd jl 2mar27 0030-1230-1 hnl//hnl aa 1mar27 1500-2230 x lax qf 5mar27+2 syd",
     "jfk aa 1mar2127 bos",
+    "jfk ba 1mar27 lhr ba 10mar28 jfk",
+    "jfk ba 1mar27 lhr ba 29feb28 jfk",
   )
   with_tool(() => {
     first = check(typed)
@@ -286,7 +288,7 @@ test "a long flight isn't assumed to land on the date that it leaves" with scena
     expect check("LAX QF 05MAR27 {mark}SYD QF 07MAR27 AKL") == CommandResult {
       exit_code: 4,
       stdout: """
-        Routing:     LAX QF 05MAR27 {mark}SYD QF 07MAR27 AKL
+        Routing:     LAX QF 05MAR27 {mark}SYD QF 07MAR AKL
         Journey:     one way from Los Angeles to Auckland
         Turnaround:  none
         Segments:    2 flown
@@ -308,7 +310,7 @@ test "a stay is measured from a long flight's latest landing" with scenarios {
     expect check("LAX QF 05MAR27 xSYD QF 09MAR27 AKL") == CommandResult {
       exit_code: 1,
       stdout: """
-        Routing:     LAX QF 05MAR27 SYD QF 09MAR27 AKL
+        Routing:     LAX QF 05MAR27 SYD QF 09MAR AKL
         Journey:     one way from Los Angeles to Auckland
         Turnaround:  none
         Segments:    2 flown
@@ -329,7 +331,7 @@ test "+0 says that a long flight lands on the date that it leaves" with scenario
     write_file("rules.json", `{"program": "Example Miles", "max_connection_hours": 24}`)
     expect check("JFK AA 01MAR27 BOS BA0212 03MAR27+0 LHR BA 05MAR27 JFK") == CommandResult {
       stdout: """
-        Routing:     JFK AA 01MAR27 BOS BA212 03MAR27+0 LHR BA 05MAR27 JFK
+        Routing:     JFK AA 01MAR27 BOS BA212 03MAR+0 LHR BA 05MAR JFK
         Journey:     round trip from New York to London
         Turnaround:  LHR (at least 1d 1m)
         Segments:    3 flown
@@ -347,7 +349,7 @@ test "a connection is measured from a flight's earliest landing" with scenarios 
   with_tool(() => {
     expect check("JFK BA 01MAR27 xLHR BA 02MAR27 0400-0600 CDG") == CommandResult {
       stdout: """
-        Routing:     JFK BA 01MAR27 xLHR BA 02MAR27 0400-0600 CDG
+        Routing:     JFK BA 01MAR27 xLHR BA 02MAR 0400-0600 CDG
         Journey:     one way from New York to Paris
         Turnaround:  none
         Segments:    2 flown
@@ -409,7 +411,7 @@ test "a rule that's listed twice adds no line, but a second stop does" with scen
       == CommandResult {
         exit_code: 1,
         stdout: """
-          Routing:     LAX AA 01MAR27 0800-1200 HNL JL 06MAR27 1200-1600+1 NRT JL 16MAR27 2000-0800 HNL AA 21MAR27 0800-1530 LAX
+          Routing:     LAX AA 01MAR27 0800-1200 HNL JL 06MAR 1200-1600+1 NRT JL 16MAR 2000-0800 HNL AA 21MAR 0800-1530 LAX
           Journey:     round trip from Los Angeles to Tokyo
           Turnaround:  NRT (9d 4h)
           Segments:    4 flown
@@ -445,7 +447,7 @@ test "an unsettled stop that makes no difference leaves a trip valid" with scena
     )
       == CommandResult {
         stdout: """
-          Routing:     JFK BA 01MAR27 xLHR BA 02MAR27 FCO AZ 10MAR27 xLHR BA 10MAR27 JFK
+          Routing:     JFK BA 01MAR27 xLHR BA 02MAR FCO AZ 10MAR xLHR BA 10MAR JFK
           Journey:     round trip from New York to Rome
           Turnaround:  FCO (at least 7d 1m)
           Segments:    4 flown
@@ -470,7 +472,7 @@ test "a broken rule's line says so if another reading lacks it" with scenarios {
       == CommandResult {
         exit_code: 1,
         stdout: """
-          Routing:     JFK LH 01MAR27 xFRA LH 02MAR27 MAD IB 06MAR27 FCO AZ 10MAR27 ATH
+          Routing:     JFK LH 01MAR27 xFRA LH 02MAR MAD IB 06MAR FCO AZ 10MAR ATH
           Journey:     one way from New York to Athens
           Turnaround:  none
           Segments:    4 flown
@@ -500,7 +502,7 @@ test "a trip may fail in every reading, though no one rule does" with scenarios 
       == CommandResult {
         exit_code: 1,
         stdout: """
-          Routing:     JFK BA 01MAR27 LHR BA 03MAR27 BOS
+          Routing:     JFK BA 01MAR27 LHR BA 03MAR BOS
           Journey:     one way from New York to Boston; or open jaw from New York to London, back from London to Boston
           Turnaround:  none; or LHR until 03MAR27 (8h 25m to 2d 14h 11m)
           Segments:    2 flown
@@ -526,7 +528,7 @@ test "a rule that's only at risk isn't counted as broken" with scenarios {
       == CommandResult {
         exit_code: 1,
         stdout: """
-          Routing:     JFK AA 01MAR27 xLAX AA 02MAR27 xHNL JL 03MAR27 NRT JL 15MAR27 xLHR // LGW LH 16MAR27 JFK
+          Routing:     JFK AA 01MAR27 xLAX AA 02MAR xHNL JL 03MAR NRT JL 15MAR xLHR // LGW LH 16MAR JFK
           Journey:     round trip from New York to Tokyo
           Turnaround:  NRT (at least 9d 17h 19m)
           Segments:    5 flown
@@ -552,7 +554,7 @@ test "if either of two stops would do, the earlier is the condition" with scenar
       == CommandResult {
         exit_code: 4,
         stdout: """
-          Routing:     JFK BA 01MAR27 xLHR BA 02MAR27 FCO AZ 10MAR27 LHR BA 11MAR27 JFK
+          Routing:     JFK BA 01MAR27 xLHR BA 02MAR FCO AZ 10MAR LHR BA 11MAR JFK
           Journey:     round trip from New York to Rome
           Turnaround:  FCO (at least 7d 1m)
           Segments:    4 flown
@@ -578,7 +580,7 @@ test "a trip may be valid only if it stays" with scenarios {
       == CommandResult {
         exit_code: 4,
         stdout: """
-          Routing:     JFK BA 01MAR27 LHR BA 03MAR27 BOS
+          Routing:     JFK BA 01MAR27 LHR BA 03MAR BOS
           Journey:     one way from New York to Boston; or open jaw from New York to London, back from London to Boston
           Turnaround:  none; or LHR until 03MAR27 (8h 25m to 2d 14h 11m)
           Segments:    2 flown
@@ -604,7 +606,7 @@ test "one condition may serve two rules" with scenarios {
       == CommandResult {
         exit_code: 4,
         stdout: """
-          Routing:     JFK AA 01MAR27 xLAX AA 02MAR27 xHNL JL 03MAR27 NRT JL 15MAR27 ORD AA 16MAR27 JFK
+          Routing:     JFK AA 01MAR27 xLAX AA 02MAR xHNL JL 03MAR NRT JL 15MAR ORD AA 16MAR JFK
           Journey:     round trip from New York to Tokyo
           Turnaround:  NRT (at least 9d 17h 19m)
           Segments:    5 flown
@@ -648,6 +650,111 @@ test "more than 10 unsettled stops are refused, and counted" with scenarios {
       "11 stops are unsettled, and the limit is 10: "
         + "give the landing dates or the times of the flights beside them, as in 01MAR27+1 or 1830-0630+1"
     )
+  })
+}
+
+test "dates with and without years may be mixed" with scenarios {
+  with_tool(() => {
+    write_file("rules.json", `{"program": "Example Miles", "max_connection_hours": 24}`)
+    expect check("jfk ba178 1mar27 1830-0630+1 lhr ba304 2mar 0845-1100 cdg//fco az 9mar+0 ewr")
+      == CommandResult {
+        stdout: """
+          Routing:     JFK BA178 01MAR27 1830-0630+1 xLHR BA304 02MAR 0845-1100 CDG // FCO AZ 09MAR+0 EWR
+          Journey:     open jaw from New York to Paris, back from Rome to New York
+          Turnaround:  CDG // FCO (at least 6d 13h)
+          Segments:    3 flown
+          Overland:    1: CDG // FCO
+          Stopovers:   0
+          Connections: 1: LHR (2h 15m)
+          Flagged:     LHR has no x, but is a connection (2h 15m)
+          Result:      valid for Example Miles
+
+          """,
+      }
+  })
+}
+
+test "dates on the other lines keep their years" with scenarios {
+  with_tool(() => {
+    expect check_under(
+      `"max_stopovers": 1, "blackouts": [{"from": "2027-12-20", "to": "2028-01-03"}]`,
+      "JFK BA 18DEC27 LHR BA 02JAN FCO AZ 2028-01-09 xLHR BA 10JAN JFK",
+    )
+      == CommandResult {
+        exit_code: 1,
+        stdout: """
+          Routing:     JFK BA 18DEC27 LHR BA 02JAN FCO AZ 09JAN xLHR BA 10JAN JFK
+          Journey:     round trip from New York to Rome
+          Turnaround:  FCO (at least 6d 1m)
+          Segments:    4 flown
+          Overland:    0
+          Stopovers:   1: LHR (at least 13d 8h 25m)
+          Connections: 0
+          Unsettled:   1: LHR until 10JAN28 (1m to 1d 23h 45m)
+          Broken:      blackouts: LHR-FCO leaves on 02JAN28, in the blackout from 20DEC27 to 03JAN28
+          At risk:     max_stopovers: depends on LHR until 10JAN28
+          Result:      not valid for Example Miles, 1 rule broken
+
+          """,
+      }
+  })
+}
+
+test "a date over the date line may be in the year before" with scenarios {
+  with_tool(() => {
+    write_file("rules.json", `{"program": "Example Miles", "max_connection_hours": 24}`)
+    expect check("AKL QF 01JAN28 0030-1015-1 xHNL AA 31DEC 1400-2130 LAX") == CommandResult {
+      stdout: """
+        Routing:     AKL QF 01JAN28 0030-1015-1 xHNL AA 31DEC 1400-2130 LAX
+        Journey:     one way from Auckland to Los Angeles
+        Turnaround:  none
+        Segments:    2 flown
+        Overland:    0
+        Stopovers:   0
+        Connections: 1: HNL (3h 45m)
+        Result:      valid for Example Miles
+
+        """,
+    }
+  })
+}
+
+test "a date two days before the previous one is a year on" with scenarios {
+  with_tool(() => {
+    expect check_under(`"max_trip_days": 330`, "JFK BA 10MAR27 LHR BA 08MAR JFK") == CommandResult {
+      exit_code: 1,
+      stdout: """
+        Routing:     JFK BA 10MAR27 LHR BA 08MAR JFK
+        Journey:     round trip from New York to London
+        Turnaround:  LHR (at least 362d 8h 25m)
+        Segments:    2 flown
+        Overland:    0
+        Stopovers:   0
+        Connections: 0
+        Broken:      max_trip_days: 364 days from the first departure to the last, and the limit is 330
+        Result:      not valid for Example Miles, 1 rule broken
+
+        """,
+    }
+  })
+}
+
+test "29FEB is read if the twelve months have one" with scenarios {
+  with_tool(() => {
+    write_file("rules.json", `{"program": "Example Miles", "max_connection_hours": 24}`)
+    expect check("JFK BA 20NOV27 LHR BA 29FEB JFK") == CommandResult {
+      stdout: """
+        Routing:     JFK BA 20NOV27 LHR BA 29FEB JFK
+        Journey:     round trip from New York to London
+        Turnaround:  LHR (at least 99d 8h 25m)
+        Segments:    2 flown
+        Overland:    0
+        Stopovers:   0
+        Connections: 0
+        Result:      valid for Example Miles
+
+        """,
+    }
   })
 }
 

@@ -226,6 +226,10 @@ pub fn parse(text: Str) -> List<Flight> {
   }
 }
 
+fn format_day_and_month(date: time.Date) -> Text {
+  "{date.day.zero_pad(2)}{month_code(date.month)}"
+}
+
 pub fn format_date(date: time.Date) -> Text {
   year = if 2000 <= date.year <= 2099 {
     (date.year - 2000).zero_pad(2)
@@ -233,15 +237,22 @@ pub fn format_date(date: time.Date) -> Text {
     date.year.zero_pad(4)
   }
 
-  "{date.day.zero_pad(2)}{month_code(date.month)}{year}"
+  "{format_day_and_month(date)}{year}"
 }
 
 pub fn format_time(clock: time.TimeOfDay) -> Text {
   "{clock.hour.zero_pad(2)}{clock.minute.zero_pad(2)}"
 }
 
-fn format_schedule(schedule: Schedule) -> Text {
-  var text = format_date(schedule.date)
+// A date keeps its year if it would be read as another date without it, or refused.
+fn needs_year(date: time.Date, previous: time.Date?) -> Bool {
+  before = previous else return true
+  date_following(before, date.month, date.day) != date
+}
+
+fn format_schedule(schedule: Schedule, previous: time.Date?) -> Text {
+  date = schedule.date
+  var text = if needs_year(date, previous) { format_date(date) } else { format_day_and_month(date) }
   if schedule.times is some(times) {
     text.add(" {format_time(times.departure)}-{format_time(times.arrival)}")
   }
@@ -265,7 +276,8 @@ pub fn format(flights: [Flight]) -> Text {
     }
 
     mark = if flights.get(at + 1) is some(next) and next.follows_x { "x" } else { "" }
-    text.add(" {flight.carrier}{flight.number} {format_schedule(flight.schedule)}")
+    previous = flights.get(at - 1)?.schedule.date
+    text.add(" {flight.carrier}{flight.number} {format_schedule(flight.schedule, previous)}")
     text.add(" {mark}{flight.destination}")
   }
 

@@ -5,7 +5,7 @@ test "every spelling has one standard form" {
   date = each("1mar27", "01MAR2027", "2027-03-01")
   times = each("1830-0630+1", "18:30-06:30+1")
   expect standard(" jfk  ba178 {date}\t{times} {mark} b6 2mar27 cdg//fco az 9mar27+1 jfk\n")
-    == "JFK BA178 01MAR27 1830-0630+1 xLHR B6 02MAR27 CDG // FCO AZ 09MAR27+1 JFK"
+    == "JFK BA178 01MAR27 1830-0630+1 xLHR B6 02MAR CDG // FCO AZ 09MAR+1 JFK"
 }
 
 test "a flight number has no leading zeros" {
@@ -21,7 +21,7 @@ test "an overland gap is no flight" {
 test "either side of a gap may have the x" {
   gap = each("xLHR//LGW", "LHR//xLGW", "xLHR // xLGW")
   expect standard("JFK BA 01MAR27 {gap} BA 01MAR27 FCO")
-    == "JFK BA 01MAR27 xLHR // LGW BA 01MAR27 FCO"
+    == "JFK BA 01MAR27 xLHR // LGW BA 01MAR FCO"
 }
 
 test "each x marks its own stop, and no later one" {
@@ -34,7 +34,7 @@ test "each x marks its own stop, and no later one" {
 }
 
 test "a code that starts with X isn't a mark" {
-  text = "XIY X3 01MAR27 XMN XQ 05MAR27 xXIY MU 05MAR27 XRY"
+  text = "XIY X3 01MAR27 XMN XQ 05MAR xXIY MU 05MAR XRY"
   expect parse(text).map(flight => flight.follows_x) == [false, false, true]
   expect standard(text) == text
 }
@@ -130,6 +130,32 @@ test "times and day marks follow a date with no year" {
     == parse("JFK BA 01MAR27 LHR BA 10MAR27{ending} JFK")
 }
 
+test "the standard spelling has a year on its first date only" {
+  later = each("05JAN28", "5jan2028", "2028-01-05", "5jan")
+  expect standard("JFK BA 28DEC27 LHR BA {later} JFK") == "JFK BA 28DEC27 LHR BA 05JAN JFK"
+  expect standard("JFK BA 1NOV27 LHR BA 1OCT28 JFK BA 1SEP29 LHR")
+    == "JFK BA 01NOV27 LHR BA 01OCT JFK BA 01SEP LHR"
+}
+
+test "a later date keeps its year just when it wouldn't read back without it" {
+  (previous, date, expected) = each(
+    ("10MAR27", "08MAR27", "08MAR27"),
+    ("10MAR27", "09MAR27", "09MAR"),
+    ("10MAR27", "08MAR28", "08MAR"),
+    ("10MAR27", "09MAR28", "09MAR28"),
+    ("10MAR27", "11MAR2127", "11MAR2127"),
+    ("01MAR27", "29FEB28", "29FEB28"),
+    ("02MAR27", "29FEB28", "29FEB"),
+  )
+  expect standard("JFK BA {previous} LHR BA {date} JFK")
+    == "JFK BA {previous} LHR BA {expected} JFK"
+}
+
+test "a year that's kept puts none on the dates after it" {
+  expect standard("JFK BA 1MAR27 LHR BA 10MAR28 CDG AF 12MAR28 JFK")
+    == "JFK BA 01MAR27 LHR BA 10MAR28 CDG AF 12MAR JFK"
+}
+
 // The slow way to find a year: turns the calendar's pages until a year has gone by.
 fn twelve_months_from(start: time.Date) -> List<time.Date> {
   var dates = List<time.Date>(), date = start
@@ -200,8 +226,24 @@ test "the standard spelling reads back as the same flights" (hops: List<Hop>) {
   if not flights.is_empty() { expect parse(format(flights)) == flights }
 }
 
+// Dates that are drawn freely are seldom near either end of the twelve months.
+type DaysOff = Int where -3 <= it <= 3
+
+test "dates that are about a day or a year apart read back the same" (
+  first: u16,
+  gaps: List<(Bool, DaysOff)>,
+) {
+  var date = time.Date.from_day_number(first), text = "JFK BA {date} LHR"
+  for (is_year_later, days) in gaps {
+    date = date.plus_days(days + if is_year_later { 365 } else { 0 }) else break
+    text.add(" // JFK BA {date} LHR")
+  }
+
+  expect parse(standard(text)) == parse(text)
+}
+
 test "a damaged routing is refused, or reads back the same" (position: u16, damage: Text) {
-  text = "JFK BA178 01MAR27 18:30-0630+1 x/LHR B6 2027-03-02-1 CDG//FCO AZ 9MAR2027 JFK"
+  text = "JFK BA178 01MAR27 18:30-0630+1 x/LHR B6 2027-03-02-1 CDG//FCO AZ 9MAR2027 JFK AA 5APR BOS"
   at = Int(position) % text.size
   flights = parse("{text[..at]}{damage}{text[at + 1..]}") catch _ { return }
   expect parse(format(flights)) == flights

@@ -56,11 +56,11 @@ test "a repeated time leaves a stop unsettled only if it matters" {
 
 test "the standard routing has the marks mended" {
   mended = trip_of("JFK BA 01MAR27 LHR // LGW BA 01MAR27 xFCO AZ 09MAR27 ATH").standard_flights()
-  expect routing.format(mended) == "JFK BA 01MAR27 xLHR // LGW BA 01MAR27 FCO AZ 09MAR27 ATH"
+  expect routing.format(mended) == "JFK BA 01MAR27 xLHR // LGW BA 01MAR FCO AZ 09MAR ATH"
 }
 
 test "an unsettled stop's mark is neither flagged nor mended" {
-  text = "JFK BA 01MAR27 {each("x", "")}LHR // LGW BA 02MAR27 FCO AZ 09MAR27 ATH"
+  text = "JFK BA 01MAR27 {each("x", "")}LHR // LGW BA 02MAR FCO AZ 09MAR ATH"
   route = trip_of(text)
   expect route.unsettled_stops() == [0] and not route.stops[0].contradicts_mark()
   expect routing.format(route.standard_flights()) == text

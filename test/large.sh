@@ -32,6 +32,14 @@ test "$(grep -c '^Flagged:' out)" = 95000
 test "$(grep -c '^Broken:' out)" = 100001
 grep -qx 'Result:      not valid for P, 2 rules broken' out
 
+# Only the first date in each year keeps its year, and that routing gives the same report.
+sed -n 's/^Routing: *//p' out > standard
+test "$(tr ' ' '\n' < standard | grep -cx 01JUN)" = 95000
+code=0
+"$PROGRAM" --airports airports.csv --rules rules.json < standard > again || code=$?
+test "$code" = 1
+grep -v '^Flagged:' out | cmp - again
+
 # Each of the first 10 flights has a day to itself, so that the stop after it is unsettled.
 awk 'BEGIN {
   for (n = 0; n < 2010; n++) {
