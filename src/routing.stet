@@ -166,9 +166,30 @@ fn parse_date(text: Str) -> WrittenDate? {
   none
 }
 
+// The date is no sooner than the day before `previous`, and before that day's anniversary.
+spec fn is_in_twelve_months(date: time.Date, previous: time.Date) -> Bool {
+  start = previous.plus_days(-1) else return date.year == 0 and (date.month < 12 or date.day < 31)
+  start <= date and (date.year - 1, date.month, date.day) < (start.year, start.month, start.day)
+}
+
 // Finds a day and month in the twelve months that begin on the day before `previous`. They begin
 // that early because a flight over the date line can land the day before it left.
 fn date_following(previous: time.Date, month: time.Month, day: Int) -> time.Date? {
+  claim every date: time.Date {
+    (result == date)
+      == (date.month == month and date.day == day and is_in_twelve_months(date, previous))
+  }
+
+  // Nobody is sent back in time by more than the date line allows, or kept away for over a year.
+  claim if result is some(date) { -1 <= time.days_between(previous, date) <= 364 }
+
+  // A flight that's really within 363 days is never put in another year, or refused.
+  claim every date: time.Date {
+    if date.month == month and date.day == day and -1 <= time.days_between(previous, date) <= 363 {
+      result == date
+    }
+  }
+
   // This isn't a Date, since the calendar's first day has none before it.
   (year, start) = match previous.plus_days(-1) {
     some(eve) => (Int(eve.year), (Int(eve.month), Int(eve.day)))
@@ -246,6 +267,8 @@ pub fn format_time(clock: time.TimeOfDay) -> Text {
 
 // A date keeps its year if it would be read as another date without it, or refused.
 fn needs_year(date: time.Date, previous: time.Date?) -> Bool {
+  claim result == not (previous is some(before) and is_in_twelve_months(date, before))
+
   before = previous else return true
   date_following(before, date.month, date.day) != date
 }
