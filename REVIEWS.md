@@ -47,3 +47,50 @@ examples/ unless they say otherwise.
    year". And `JFK QR 01MAR27+1 xDOH QR 02MAR+0 ATH QR 03MAR+0 xDOH QR 03MAR+0 LHR BA 10MAR JFK`
    says twice that the outbound passes through DOH, with no caveat, though the second is on the
    return if Athens is a stay. The caveat goes by a line's text, as was asked. The result is right.
+
+## 2027-01-07, at 9cfb329: a second look, and no bug found
+
+### What I tried
+- 24,000 two-flight trips built from known timetables, across 418 time zones, around changes of the
+  clocks and the new year, and written with times, day marks or dates alone. I checked each stop's
+  printed length, its flag, and the standard routing's report. All 12,000 in 2015-24 agreed. Of
+  those in 2027-2100, 36 didn't, and each touches Vancouver, Edmonton, Winnipeg, Inuvik, Casablanca
+  or El Aaiun. I put that down to my older time zone data (2025b, against the program's 2026f).
+- 30,000 routings with slips of typing. Each got a one-line refusal, or a report that its standard
+  routing repeats. None crashed.
+- The command line: options repeated, joined or among the routing's words, odd file names, a file on
+  standard input, and closed input.
+- Airports files as spreadsheets save them, with odd numbers, names and time zones. Rules of the
+  wrong type, nulls, unknown keys inside a rule, and other forms of date.
+- About 40 trips by hand, for the kind of journey and for rules that meet.
+- Large files: 9,000 cities, 1,000 blackouts and 1,275 transits take 1 s with 10 unsettled stops.
+
+### For the owner to decide
+These are new, and the seven above still stand. None goes against README.md or NOTES.md, but each
+could hurt an agent. Worst first, with the files in examples/ unless they say otherwise.
+
+1. **A wrong day mark can pass a trip that isn't valid, even with all its times.**
+   `JFK BA 01MAR27 1830-0630+2 xLHR BA 03MAR 0900-1200 FCO` is valid, with no flag, though it takes
+   31 hours to reach London. With the right `+1`, London is a stopover and the trip isn't valid.
+   Likewise `AKL QF 02MAR27 1000-1945 xHNL AA 02MAR 2200-0530+1 LAX`, which lacks its `-1`, is valid
+   with a flight of nearly 33 hours. Should a flight far over its greatest time be flagged?
+2. **A longer stop gets around a forbidden transit, and the report points the way.**
+   `JFK QR 01MAR27 2100-1730+1 xDOH QR 03MAR 1730-2130 ATH BA 20MAR JFK` breaks `forbidden_transits`.
+   Leave Doha at `1731`, and it's a valid round trip to Doha, with 16 days in Athens as a stopover.
+   With dates alone, the report says `Valid if: DOH until 03MAR27 is a stay`. That follows from
+   turning at the farthest stay. Would the program's desk agree?
+3. **A slip in the airports file can pass a trip, with no warning.** Add the row
+   `Maui,OGG,Hawai,Pacific/Honolulu,20.89,-156.47`, and
+   `LAX AA 01MAR27 OGG AA 05MAR SYD QF 20MAR LAX` is valid, despite its stopover in Hawaii. Drop the
+   minus from Los Angeles's longitude, and `JFK AA 01MAR27 LAX AA 10MAR SFO` goes from two broken
+   rules to valid. Should a longitude far from its time zone, or a near match of a zone, be refused?
+4. **Connections that nobody could make are valid.** An hour from Paris to Rome overland passes, in
+   `LHR BA 01MAR27 0800-1000 xCDG // FCO AZ 01MAR 1100-1400 ATH`. So does no time at all from Heathrow
+   to Gatwick, in `JFK BA 01MAR27 1830-0630+1 xLHR//LGW BA 02MAR 0630-1000 FCO`. Should they be flagged?
+5. **`Valid if` can ask for what no real flight gives.** With a 4-hour limit and `"max_stopovers": 0`
+   as the only rules, `LHR BA 01MAR27 xCDG AF 02MAR xFCO AZ 03MAR ATH` is undecided, and valid if both
+   stops are connections. That needs a 16-hour flight from Paris to Rome, so the trip surely isn't
+   valid. It's the other side of point 5 above.
+6. **Like trips can be of different kinds.** `LAX AA 01MAR27 HNL AA 10MAR JFK` is a valid open jaw.
+   From `SFO`, it's one way and breaks two rules, since Honolulu is a little nearer to San Francisco
+   than New York is. Nothing in the report says why. Is that the test that's wanted?
