@@ -281,6 +281,40 @@ test "a flight or a gap that's too quick is refused, and named" with scenarios {
   with_tool(() => { expect check(typed) == refusal(message) })
 }
 
+const too_long = "takes too long: check its times and its day mark"
+
+// The greatest time from New York to London is 10h 36m.
+test "a flight that must take over six hours more than its greatest time is refused"
+    with scenarios {
+  schedule = each("01MAR27 1830-0630+2", "01MAR27 1830-1607+1", "01MAR27+2")
+  with_tool(() => {
+    expect check_under(`"max_stopovers": 0`, "JFK BA {schedule} xLHR BA 03MAR 0900-1200 FCO")
+      == refusal("JFK-LHR {too_long}")
+  })
+}
+
+test "a flight that takes just six hours more than its greatest time is checked" with scenarios {
+  with_tool(() => {
+    expect check_under(
+      `"max_stopovers": 0`,
+      "JFK BA 01MAR27 1830-1606+1 xLHR BA 03MAR 0900-1200 FCO",
+    )
+      == CommandResult {
+        stdout: """
+          Routing:     JFK BA 01MAR27 1830-1606+1 xLHR BA 03MAR 0900-1200 FCO
+          Journey:     one way from New York to Rome
+          Turnaround:  none
+          Segments:    2 flown
+          Overland:    0
+          Stopovers:   0
+          Connections: 1: LHR (16h 54m)
+          Result:      valid for Example Miles
+
+          """,
+      }
+  })
+}
+
 // The real flight lands on the 7th.
 test "a long flight isn't assumed to land on the date that it leaves" with scenarios {
   mark = each("x", "")
