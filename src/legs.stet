@@ -360,3 +360,14 @@ pub fn of(flights: [Flight], world: Airports) -> List<Leg> {
   check_order(legs)
   legs
 }
+
+// Whenever the flight leaves and lands, within its own dates and times, it takes over six hours
+// more than its greatest time.
+pub spec fn must_take_too_long(leg: Leg) -> Bool {
+  greatest = 1h + 1m * (miles_between(leg.origin, leg.destination) / 6)
+  every takeoff: Moment, landing: Moment {
+    if leg.departure.includes(takeoff) and leg.arrival.includes(landing) {
+      landing - takeoff > greatest + 6h
+    }
+  }
+}

@@ -99,6 +99,7 @@ fn judge(flights: [routing.Flight], world: airports.Airports, award: rules.Rules
   claim succeeds
     == (legs.of(flights, world) returns flown
       and not legs.are_all_in(flown[0].origin.name, flights, world)
+      and (every leg in flown { not legs.must_take_too_long(leg) })
       and Trip(flown, 1h * award.max_connection_hours).stops.count(stop => stop.kind == :unsettled)
         <= 10)
   claim if succeeds {
