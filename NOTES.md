@@ -26,6 +26,8 @@
 14. Leaving years out gives me the same report and exit code as writing in the years that README.md's
     rule gives.
 15. An answer never depends on the day that I ask.
+16. No report is given for a flight that must take over six hours more than its greatest time, and
+    no other flight is refused as too long.
 
 ## Other rules
 - The spec's "airport zones" are both award zones and time zones, so the airports file gives both.
@@ -55,6 +57,7 @@
 - A time that the clocks repeat may mean either moment, and a stop is unsettled if that decides its
   kind. On that 25-hour day, a stop within one date may be unsettled under a 24-hour limit.
 - A routing is refused for having more than 10 unsettled stops only if nothing else refuses it.
+  Every other refusal comes before that of a flight that takes too long, which names the first.
 - Time zone rules are built into the program, so it needs rebuilding when a country changes its own.
 - The airports file is refused if it lists an airport or a city twice, or spells a zone two ways.
   Case, extra spaces and invisible characters don't make a different name. Two cities with one name

@@ -31,6 +31,7 @@ pub data Leg { flight: Flight, origin: City, destination: City, departure: Windo
 const fastest_miles_per_minute = 12
 const slowest_miles_per_minute = 6
 const longest_short_flight_miles = 1500
+const allowed_overrun = 6h  // How far past its greatest time a flight may be written to land.
 
 fn least_gap_time(from: City, to: City) -> Duration {
   1m * (miles_between(from, to) / fastest_miles_per_minute)
@@ -368,6 +369,42 @@ pub spec fn must_take_too_long(leg: Leg) -> Bool {
   every takeoff: Moment, landing: Moment {
     if leg.departure.includes(takeoff) and leg.arrival.includes(landing) {
       landing - takeoff > greatest + 6h
+    }
+  }
+}
+
+// A flight that takes so long that its times or its day mark must be a slip.
+pub data TooLong { origin: Text, destination: Text }
+
+pub fn TooLong.message(self) -> Text {
+  "{@origin}-{@destination} takes too long: check its times and its day mark"
+}
+
+fn Leg.is_too_long(self) -> Bool {
+  claim if @departure.earliest <= @departure.latest and @arrival.earliest <= @arrival.latest {
+    result == must_take_too_long(self)
+  }
+
+  @arrival.earliest - @departure.latest
+    > greatest_flight_time(@origin, @destination) + allowed_overrun
+}
+
+// Fails with the first flight that's too long. The flights beside it play no part.
+pub fn check_flight_times(legs: [Leg]) {
+  proved require can_be_flown(legs)
+  claim fails == any leg in legs { must_take_too_long(leg) }
+  claim if fails TooLong(named) {
+    any at, leg in legs {
+      must_take_too_long(leg)
+        and (every earlier in 0..at { not must_take_too_long(legs[earlier]) })
+        and named.origin == leg.flight.origin
+        and named.destination == leg.flight.destination
+    }
+  }
+
+  for leg in legs {
+    if leg.is_too_long() {
+      fail TooLong { origin: leg.flight.origin, destination: leg.flight.destination }
     }
   }
 }

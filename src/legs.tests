@@ -125,6 +125,25 @@ test "a repeated time isn't any of the moments between its two" {
   expect conflict_in("{start} AA 07NOV27 0120-0500 MIA") is none
 }
 
+fn check_times_in(text: Str) { check_flight_times(legs_of(text)) }
+
+// New York is 190 miles from Boston, so the limit is 7h 31m. The clocks there go back on the 7th.
+test "a flight is too long only from its latest takeoff to its earliest landing" {
+  (longest, too_long) = each(
+    ("01MAR27 0800-1531", "01MAR27 0800-1532"),
+    ("01MAR27+1", "01MAR27+2"),
+    ("07NOV27 0130-0901", "07NOV27 0130-0902"),
+    ("06NOV27 1759-0130+1", "06NOV27 1758-0130+1"),
+  )
+  check_times_in("JFK AA {longest} BOS")
+  expect check_times_in("JFK AA {too_long} BOS") fails TooLong { origin: "JFK", destination: "BOS" }
+}
+
+test "a flight that lacks its -1 is too long if it has times" {
+  check_times_in("AKL QF 02MAR27 {each("", "1000-1945-1")} HNL")
+  expect check_times_in("AKL QF 02MAR27 1000-1945 HNL") fails TooLong { .. }
+}
+
 test "an airport or a date that isn't known is refused" {
   text = each("ZZZ BA 01MAR27 LHR", "LHR BA 01MAR27 ZZZ")
   expect legs_of(text) fails :unknown_airport("ZZZ")

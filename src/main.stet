@@ -116,6 +116,7 @@ fn judge(flights: [routing.Flight], world: airports.Airports, award: rules.Rules
   }
 
   if nowhere is some(message) { fail BadInput { message } }
+  legs.check_flight_times(flown) catch e { fail BadInput { message: e.message() } }
   route = Trip(flown, award.max_connection())
   findings = readings.check_all(award, route) catch e { fail BadInput { message: e.message() } }
   Outcome {

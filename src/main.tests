@@ -315,6 +315,19 @@ test "a flight that takes just six hours more than its greatest time is checked"
   })
 }
 
+test "the first flight that's too long is named, unless something else refuses the trip"
+    with scenarios {
+  (typed, message) = each(
+    ("JFK BA 01MAR27 LHR BA 05MAR+2 CDG AF 10MAR+3 JFK", "LHR-CDG {too_long}"),
+    ("{samples.daily_shuttle(11)} AA 20JUN+2 MIA", "JFK-MIA {too_long}"),
+    ("JFK BA 01MAR27+2 LHR BA 05MAR ZZZ", "ZZZ isn't in the airports file"),
+    ("JFK BA 01MAR27+2 LHR BA 28MAR 0130-0500 CDG", "the clocks at LHR skip that time on 28MAR27"),
+    ("JFK BA 01MAR27+2 LHR BA 02MAR CDG", "LHR-CDG leaves before the previous flight lands"),
+    ("JFK AA 01MAR27+2 EWR", "the trip never leaves New York"),
+  )
+  with_tool(() => { expect check(typed) == refusal(message) })
+}
+
 // The real flight lands on the 7th.
 test "a long flight isn't assumed to land on the date that it leaves" with scenarios {
   mark = each("x", "")

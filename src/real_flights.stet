@@ -59,6 +59,21 @@ pub proof fn real_trip_is_not_impossible(passages: [Passage], flights: [Flight],
   }
 }
 
+// A flight that's really no more than six hours over its greatest time is never blamed for a slip.
+pub proof fn real_flight_is_not_too_long(passages: [Passage], flights: [Flight], world: Airports) {
+  require is_real_trip(passages, flights, world)
+  claim if legs.of(flights, world) returns flown {
+    every at, leg in flown {
+      length = passages[at].landing - passages[at].takeoff
+      if length <= 7h + 1m * (miles_between(leg.origin, leg.destination) / 6) {
+        not legs.must_take_too_long(leg)
+      }
+    }
+  }
+
+  real_trip_is_not_impossible(passages, flights, world)
+}
+
 // Each stop's bounds hold its real length. If it's settled, its mark is flagged just if that length
 // belies it, and otherwise it isn't flagged.
 pub proof fn real_stops_are_told_truly(

@@ -50,7 +50,7 @@ pub proof fn another_airport_changes_nothing(
 }
 
 // If one routing goes somewhere, and can be placed and timed, then so can the other, and it has the
-// same unsettled stops. So it isn't refused either.
+// same unsettled stops and the same flights that take too long. So it isn't refused either.
 pub proof fn another_airport_is_not_refused(
   typed: [Flight],
   swapped: [Flight],
@@ -68,6 +68,12 @@ pub proof fn another_airport_is_not_refused(
       and legs.of(swapped, world) returns other_flown
       and Trip(other_flown, max_connection) returns other_route {
     route.stops.map(stop => stop.kind) == other_route.stops.map(stop => stop.kind)
+  }
+
+  claim if legs.of(typed, world) returns flown and legs.of(swapped, world) returns other_flown {
+    every at, leg in flown {
+      legs.must_take_too_long(leg) == legs.must_take_too_long(other_flown[at])
+    }
   }
 
   legs_are_alike(typed, swapped, world)
