@@ -231,6 +231,52 @@ test "a flight's times don't break a tie that they leave open" with scenarios {
   })
 }
 
+// The departures on either side of the first stay are five days apart, and those of the second
+// four.
+test "adding a flight's true times doesn't reverse a firm answer" with scenarios {
+  (times, length) = each(("", "at least 3d 16h 25m"), (" 1830-0630+1", "4d 1h 30m"))
+  typed = "JFK BA 01MAR27{times} LHR BA 06MAR 0800-1000 xCDG AF 06MAR 1400-1420 LHR "
+    + "BA 10MAR 1000-1300 xBOS AA 10MAR JFK"
+  with_tool(() => {
+    expect check_under(`"max_segments_each_way": 3`, typed) == CommandResult {
+      exit_code: 1,
+      stdout: """
+        Routing:     {typed}
+        Journey:     round trip from New York to London
+        Turnaround:  LHR ({length})
+        Segments:    5 flown
+        Overland:    0
+        Stopovers:   1: LHR (3d 19h 40m)
+        Connections: 2: CDG (4h), BOS (at most 10h 59m)
+        Broken:      max_segments_each_way: 4 flown segments on the return, and the limit is 3
+        Result:      not valid for Example Miles, 1 rule broken
+
+        """,
+    }
+  })
+}
+
+test "of two stays with as many days, the earlier is the turnaround, even if it's shorter"
+    with scenarios {
+  typed = "JFK BA 01MAR27 1830-0630+1 LHR BA 06MAR 0800-1000 xCDG AF 06MAR 1400-1420 LHR "
+    + "BA 11MAR 1000-1300 JFK"
+  with_tool(() => {
+    expect check_under(`"max_segments_each_way": 3`, typed) == CommandResult {
+      stdout: """
+        Routing:     {typed}
+        Journey:     round trip from New York to London
+        Turnaround:  LHR (4d 1h 30m)
+        Segments:    4 flown
+        Overland:    0
+        Stopovers:   1: LHR (4d 19h 40m)
+        Connections: 1: CDG (4h)
+        Result:      valid for Example Miles
+
+        """,
+    }
+  })
+}
+
 test "the journey names the cities at the ends of each direction" with scenarios {
   (path, expected) = each(
     ("JFK LHR BOS", "open jaw from New York to London, back from London to Boston"),
