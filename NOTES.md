@@ -28,6 +28,7 @@
 15. An answer never depends on the day that I ask.
 16. No report is given for a flight that must take over six hours more than its greatest time, and
     no other flight is refused as too long.
+17. While the same stops are stays, adding times never moves the turnaround.
 
 ## Other rules
 - The spec's "airport zones" are both award zones and time zones, so the airports file gives both.
@@ -45,8 +46,6 @@
   airport to itself are refused. A gap from an airport to itself is dropped.
 - An x on either side of a gap marks the whole stop. The standard routing puts it on the first.
 - A change of airport within a city is listed as overland, but no rule counts it.
-- In a tie for the turnaround, a stop with no exact length counts as the shortest that its landing
-  and takeoff allow. So does an unsettled stop, even in a reading that takes it as a stay.
 - A stop is measured from its own landing and takeoff alone. One that could be either kind is
   unsettled whatever its mark, even if the other flights or its gap's least time would settle it.
 - A stop with a gap is in the zones of both its cities.

@@ -2,7 +2,7 @@
 // one function.
 import ./airports { Airports }
 import ./journey { classify }
-import ./journey_meanings { may_turn, miles_by_way_of, stays_away }
+import ./journey_meanings { days_around, may_turn, miles_by_way_of, stays_away }
 import ./legs
 import ./routing { Flight }
 import ./trip { Trip }
@@ -78,5 +78,6 @@ proof fn turnarounds_are_alike(one: Trip, other: Trip) {
     may_turn(one, stop) == may_turn(other, other.stops[at])
       and stays_away(one, stop) == stays_away(other, other.stops[at])
       and miles_by_way_of(one, stop) == miles_by_way_of(other, other.stops[at])
+      and days_around(one, at) == days_around(other, at)
   }
 }

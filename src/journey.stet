@@ -1,9 +1,10 @@
 // Finds a trip's turnaround, and what kind of trip it is. This looks at cities and never at
 // airports, so a city's airports are all the same place.
 import json { Json }
+import time
 import ./airports { City, miles_between }
 import ./journey_meanings {
-  are_open_ends, comes_home, is_turnaround, may_turn, miles_by_way_of, stays_away,
+  are_open_ends, comes_home, days_around, is_turnaround, may_turn, miles_by_way_of, stays_away,
 }
 import ./trip { Stop, Trip }
 
@@ -48,14 +49,18 @@ fn is_stay_away(route: Trip, stop: Stop) -> Bool {
   stop.kind == :stay and (stop.arrival_city.name != home or stop.departure_city.name != home)
 }
 
-// A stay away from home beats any other stop, then a farther stop wins, and then a longer one.
-fn rank(route: Trip, stop: Stop) -> (Bool, Int, Duration) {
-  claim result.0 == stays_away(route, stop) and result.1 == miles_by_way_of(route, stop)
+// A stay away from home beats any other stop, then a farther stop wins, and then one with more days
+// between its flights' dates. Its length isn't used, since that depends on which times are written.
+fn rank(route: Trip, at: Size) -> (Bool, Int, Int) {
+  require at < route.stops.size
+  claim result.0 == stays_away(route, route.stops[at])
+  claim result.1 == miles_by_way_of(route, route.stops[at]) and result.2 == days_around(route, at)
 
+  stop = route.stops[at]
   (
     is_stay_away(route, stop),
     miles_out(route, stop) + miles_back(route, stop),
-    stop.length.shortest,
+    time.days_between(route.legs[at].flight.schedule.date, route.legs[at + 1].flight.schedule.date),
   )
 }
 
@@ -63,8 +68,13 @@ fn rank(route: Trip, stop: Stop) -> (Bool, Int, Duration) {
 spec fn wins(route: Trip, at: Int, other_at: Int) -> Bool {
   stop = route.stops.get(at) else return false
   other = route.stops.get(other_at) else return false
-  (stays_away(route, stop), miles_by_way_of(route, stop), stop.length.shortest, -at)
-    > (stays_away(route, other), miles_by_way_of(route, other), other.length.shortest, -other_at)
+  (stays_away(route, stop), miles_by_way_of(route, stop), days_around(route, at), -at)
+    > (
+      stays_away(route, other),
+      miles_by_way_of(route, other),
+      days_around(route, other_at),
+      -other_at,
+    )
 }
 
 // Of stops that rank the same, this returns the first.
@@ -81,7 +91,7 @@ fn find_turnaround(route: Trip) -> Size? {
     }
 
     if not can_turn_at(route, stop) { continue }
-    if best is some(leader) and rank(route, stop) <= rank(route, route.stops[leader]) { continue }
+    if best is some(leader) and rank(route, at) <= rank(route, leader) { continue }
     best = at
   }
 

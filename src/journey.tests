@@ -37,10 +37,28 @@ test "a round trip with no stay away turns at its farthest connection" {
   expect outline("JFK xBOS LGA xORD JFK") == "round trip at ORD, LGA"
 }
 
-test "of two stays in one city, the longer or else the first is the turnaround" {
+test "of two stays in one city, the one with more days or else the first is the turnaround" {
   expect outline("JFK LHR xCDG LGW JFK") == "round trip at LHR, LGW"
   route = trip_of("JFK BA 01APR27 LHR BA 05APR27 xCDG BA 05APR27 LGW BA 20APR27 JFK")
   expect classify(route).turnaround == 2
+}
+
+// The first stay is the longer, but the second follows an overnight flight.
+test "a tie goes by the dates of departure, and not by those of landing" {
+  route = trip_of(
+    "JFK BA 01APR27 0600-1800 LHR BA 05APR 2000-2200 xCDG BA 05APR 2350-0010+1 LGW BA 10APR 0010-0300 JFK"
+  )
+  expect route.stops[0].length.shortest > route.stops[2].length.longest
+  expect classify(route).turnaround == 2
+}
+
+test "a tie between connections goes by their days too, and not by their lengths" {
+  (shuttle, turnaround) = each(
+    ("0710-0810 xLGA AA 01APR 0900-1000 xBOS AA 01APR 2000-2100", 0),
+    ("2000-2100 xLGA AA 01APR 2200-2300 xBOS AA 02APR 0000-0100", 2),
+  )
+  route = trip_of("JFK AA 01APR27 0600-0700 xBOS AA 01APR {shuttle} JFK")
+  expect classify(route).turnaround == turnaround
 }
 
 test "a city's airports are the same place" {

@@ -1,5 +1,6 @@
 // What a trip's turnaround and open ends are, for the claims in journey.stet. This is written from
 // README.md, and calls none of the code that it judges. It does share the measuring of miles.
+import time
 import ./airports { City, miles_between }
 import ./journey { Jaw }
 import ./trip { Stop, Trip }
@@ -41,7 +42,15 @@ pub spec fn miles_by_way_of(route: Trip, stop: Stop) -> Int {
     + miles_between(stop.departure_city, last_city(route))
 }
 
-// The turnaround is the farthest candidate. Ties go to the longer stop, and then the earlier.
+// From the date of departure of the flight into the stop to that of the flight out.
+pub spec fn days_around(route: Trip, at: Int) -> Int {
+  opaque
+  flight_in = route.legs.get(at) else return 0
+  flight_out = route.legs.get(at + 1) else return 0
+  time.days_between(flight_in.flight.schedule.date, flight_out.flight.schedule.date)
+}
+
+// The turnaround is the farthest candidate. Ties go to the most days, and then the earlier stop.
 pub spec fn is_turnaround(turnaround: Size?, route: Trip) -> Bool {
   at = turnaround else return every stop in route.stops { not may_turn(route, stop) }
   turn = route.stops.get(at) else return false
@@ -49,8 +58,8 @@ pub spec fn is_turnaround(turnaround: Size?, route: Trip) -> Bool {
     if is_candidate(route, other) {
       miles_by_way_of(route, other) <= miles_by_way_of(route, turn)
         and if miles_by_way_of(route, other) == miles_by_way_of(route, turn) {
-          other.length.shortest < turn.length.shortest
-            or (other.length.shortest == turn.length.shortest and at <= other_at)
+          days_around(route, other_at) < days_around(route, at)
+            or (days_around(route, other_at) == days_around(route, at) and at <= other_at)
         }
     }
   }

@@ -218,7 +218,7 @@ test "each refusal of a file names what's wrong" with scenarios {
   })
 }
 
-// Both stops in Chicago could take no time at all, so the earlier one is the turnaround.
+// Both stops in Chicago are between flights on one date, so the earlier one is the turnaround.
 test "a flight's times don't break a tie that they leave open" with scenarios {
   times = each("", "1200-1300")
   with_tool(() => {

@@ -62,11 +62,11 @@ test "a stay where some reading turns isn't a certain stopover" {
   expect findings_for(text).stopovers == [0]
 }
 
-// Taken as a stay, either stop would be over 24 hours. But the second is known to be longer.
-test "in a tie, an unsettled stop counts as the shortest that it may be" {
+// Each stop in London has one day, so it doesn't matter that the second's shortest length is more.
+test "in a tie, an unsettled stop goes by its days like any other" {
   route = trip_of("JFK BA 01MAR27 LHR BA 02MAR27 xCDG AF 02MAR27 LGW BA 03MAR27 JFK")
   expect route.unsettled_stops() == [0, 2]
-  expect journey.classify(route.reading([0, 2])).turnaround == 2
+  expect journey.classify(route.reading([0, 2])).turnaround == 0
 }
 
 test "all 10 stops may need a condition" {

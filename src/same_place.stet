@@ -2,7 +2,7 @@
 // one function.
 import ./airports { Airports }
 import ./journey { classify }
-import ./journey_meanings { is_turnaround, may_turn, miles_by_way_of, stays_away }
+import ./journey_meanings { days_around, is_turnaround, may_turn, miles_by_way_of, stays_away }
 import ./legs { Leg }
 import ./routing { Flight }
 import ./trip { Stop, Trip }
@@ -111,6 +111,7 @@ spec fn are_trips_alike(one: Trip, other: Trip) -> Bool {
       one.legs[one.legs.size - 1].destination,
       other.legs[other.legs.size - 1].destination,
     )
+    and (every at, leg in one.legs { leg.flight.schedule == other.legs[at].flight.schedule })
     and every at, stop in one.stops {
       identical(stop.arrival_city, other.stops[at].arrival_city)
         and identical(stop.departure_city, other.stops[at].departure_city)
@@ -130,6 +131,7 @@ proof fn journeys_are_alike(one: Trip, other: Trip) {
       may_turn(one, stop) == may_turn(other, other.stops[at])
         and stays_away(one, stop) == stays_away(other, other.stops[at])
         and miles_by_way_of(one, stop) == miles_by_way_of(other, other.stops[at])
+        and days_around(one, at) == days_around(other, at)
     }
 
     prove first.turnaround == second.turnaround
