@@ -218,6 +218,15 @@ test "each refusal of a file names what's wrong" with scenarios {
   })
 }
 
+test "a longitude that has lost its minus is refused, with its line" with scenarios {
+  with_tool(() => {
+    write_file("airports.csv", samples.airports_file.utf8_lossy().replace("-118.24", "118.24"))
+    expect check_under(`"max_one_way_stopovers": 0`, "JFK AA 01MAR27 LAX AA 10MAR SFO") == refusal(
+      "airports.csv: Los Angeles's longitude doesn't fit the time zone America/Los_Angeles, on line 7"
+    )
+  })
+}
+
 // Both stops in Chicago are between flights on one date, so the earlier one is the turnaround.
 test "a flight's times don't break a tie that they leave open" with scenarios {
   times = each("", "1200-1300")
