@@ -52,6 +52,50 @@ test "a bad cell is refused" {
   expect parse_rows(row) fails :malformed(_)
 }
 
+// Longitudes are in hundredths of a degree here, and the world is 36,000 around.
+type Hundredths = Int where -18_000 <= it <= 18_000
+
+// Where the sun would agree with the zone's clocks, at noon UTC on 1 January 2025.
+fn meridian_of(name: Str) -> Int {
+  noon = time.Date { year: 2025, month: 1, day: 1 }.start_of_day() + 12h
+  shown = (tzdata.load(name) else panic("it's in the database")).to_local(noon).time
+  (Int(shown.hour) * 60 + shown.minute - 12 * 60) * 25
+}
+
+fn row_at(name: Str, hundredths: Int) -> Text {
+  longitude = if hundredths.abs() <= 18_000 {
+    hundredths
+  } else {
+    hundredths - 36_000 * hundredths.sign()
+  }
+
+  "Here,BBB,Z,{name},0,{(F64(longitude) / 100.0).to_fixed(2)}"
+}
+
+fn is_read(rows: Str) -> Bool {
+  _ = parse_rows(rows) catch _ { return false }
+  true
+}
+
+test "a city is read just if it's within 60 degrees of its clocks" (
+  pick: u16,
+  longitude: Hundredths,
+) {
+  names = tzdata.names()
+  name = names[Int(pick) % names.size]
+  apart = (longitude - meridian_of(name)).abs()
+  expect is_read(row_at(name, longitude)) == (min(apart, 36_000 - apart) <= 6000)
+}
+
+test "every time zone reaches just 60 degrees each way" {
+  for name in tzdata.names() {
+    for way in [-1, 1] {
+      expect is_read(row_at(name, meridian_of(name) + way * 6000))
+      expect not is_read(row_at(name, meridian_of(name) + way * 6001))
+    }
+  }
+}
+
 // The proof that another airport changes nothing starts from this.
 test "every airport has all of its own row's city" {
   world = samples.world()
