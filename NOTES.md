@@ -61,5 +61,7 @@
 - The airports file is refused if it lists an airport or a city twice, or spells a zone two ways.
   Case, extra spaces and invisible characters don't make a different name. Two cities with one name
   need telling apart, as in "Portland OR".
+- A longitude that doesn't fit its time zone is reported only if the airports file has no other
+  fault. The first is named, with the line on which its row starts.
 - A blackout is a repeat only if both its dates are the same. Two that overlap each get their line.
 - The rules file is refused if it has an unknown key, or a zone that no airport is in.

@@ -1,6 +1,7 @@
 // The airports file. It has a row for each city, so a city's airports can't disagree about its
 // zone, its clocks or its position.
 import csv
+import time
 import tzdata
 import unicode
 import zone
@@ -21,6 +22,8 @@ data Row {
 
 Row is csv.Csv
 
+const row_options = csv.RecordOptions { trim_cells: true }
+
 // No two cities in a file have the same name. `zone` is the program's award zone.
 pub data City { name: Text, zone: Text, time_zone: Text, latitude: Latitude, longitude: Longitude }
 
@@ -33,6 +36,7 @@ pub type AirportsError =
   | repeated_city(Text)
   | unknown_time_zone(city: Text, name: Text)
   | two_spellings(Text, Text)
+  | far_from_time_zone(city: Text, name: Text, line: Size)
 
 pub fn AirportsError.message(self) -> Text {
   match self {
@@ -43,18 +47,38 @@ pub fn AirportsError.message(self) -> Text {
     :unknown_time_zone(city, name) =>
       "{city}'s time zone \"{name}\" isn't one such as Europe/London"
     :two_spellings(first, second) => "a zone is spelled both \"{first}\" and \"{second}\""
+    :far_from_time_zone(city, name, line) =>
+      "{city}'s longitude doesn't fit the time zone {name}, on line {line}"
   }
 }
 
 pub fn parse(text: Str) -> Airports {
-  rows = csv.decode<Row>(text, ',', csv.RecordOptions { trim_cells: true }) catch e {
-    fail AirportsError.malformed("{e}")
-  }
+  rows = csv.decode<Row>(text, ',', row_options) catch e { fail AirportsError.malformed("{e}") }
 
   check_names(rows)
   var airports = Airports { cities: Map(), clocks: Map() }
   for row in rows { airports.add(row) }
+  if rows.first_where(row => not airports.fits_time_zone(row)) is some(row) {
+    fail AirportsError.far_from_time_zone(row.city, row.time_zone, line_of(row.city, text))
+  }
+
   airports
+}
+
+// Returns the line on which a city's row starts, in a file that has been read once already. Rows
+// can't just be counted, since a blank one is skipped, and a quoted cell may have line breaks.
+fn line_of(city: Str, text: Str) -> Size {
+  {
+    var reader = csv.named_reader(text, ',')
+    while reader.next() {
+      row = reader.decode<Row>(row_options) catch _ { continue }  // It's a blank row.
+      if row.city == city { return reader.line }
+    }
+  } catch _ {
+    panic("this text was read without a fault")
+  }
+
+  panic("the city came from this text")
 }
 
 // Two names have the same key if they differ only in case, spacing or invisible characters.
@@ -92,6 +116,21 @@ fn Airports.add(edit self, row: Row) {
     if @cities.has(code) { fail AirportsError.repeated_airport(code) }
     @cities[code] = city
   }
+}
+
+const max_degrees_from_clocks = 60.0
+const seconds_per_degree = 240.0
+
+// Clocks are compared at a fixed moment, so that a file's fate doesn't depend on the season.
+const clocks_compared_at = time.Date { year: 2025, month: 1, day: 1 }.start_of_day() + 12h
+
+// Returns whether a row's longitude is near where its clocks put it, either way around the world.
+fn Airports.fits_time_zone(self, row: Row) -> Bool {
+  clocks = @clocks.get(row.time_zone) else panic("a city's time zone is loaded with it")
+  meridian = F64(clocks.offset_at(clocks_compared_at).seconds) / seconds_per_degree
+  [meridian - 360.0, meridian, meridian + 360.0].any(
+    middle => middle - max_degrees_from_clocks <= row.longitude <= middle + max_degrees_from_clocks
+  )
 }
 
 pub fn Airports.city_of(self, airport: Str) -> read City? { @cities.get(airport) }

@@ -96,6 +96,21 @@ test "every time zone reaches just 60 degrees each way" {
   }
 }
 
+test "a longitude's line counts every line of the file" {
+  (above, line) =
+    each(("", 2), ("\n\r\n", 4), (",,,,,,\n", 3), ("\"two\nlines\",0,0,UTC,Z,AAA,Los\n", 4))
+  header = "\u{feff}note, longitude ,latitude,time_zone,zone,airports, city\r\n"
+  rows = ",118.24,34,America/Los_Angeles,Z,LAX, Los Angeles \n,-139.69,36,Asia/Tokyo,Z,HND,Tokyo"
+  expect parse("{header}{above}{rows}") fails :far_from_time_zone("Los Angeles", _, at)
+    and at == line
+}
+
+test "a file's other faults come before a longitude that doesn't fit" {
+  expect parse_rows("Tokyo,HND,Z,Asia/Tokyo,0,0\nAccra,HND,Z,UTC,0,0") fails :repeated_airport(
+    "HND"
+  )
+}
+
 // The proof that another airport changes nothing starts from this.
 test "every airport has all of its own row's city" {
   world = samples.world()
@@ -113,7 +128,7 @@ test "every airport has all of its own row's city" {
 // The proof that flights are timed by their cities' clocks starts from this.
 test "a city has the clocks of the time zone that its row names" {
   for name in tzdata.names() {
-    world = parse_rows("Elsewhere,AAA,Z,Asia/Tokyo,0,0\nHere,BBB,Z,{name},0,0")
+    world = parse_rows("Elsewhere,AAA,Z,Asia/Tokyo,0,135\n{row_at(name, meridian_of(name))}")
     clocks = world.clocks_in(world.city_of("BBB") else panic("it's listed"))
     named = tzdata.load(name) else panic("it's in the database")
     for month in [1, 7] {

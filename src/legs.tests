@@ -33,29 +33,36 @@ test "a long flight with no day mark may land on a later date, but not an earlie
     == "2027-03-02T10:00:00Z 2027-03-03T02:41:00Z"
 }
 
-// Returns when a flight on that date lands, between two cities on the equator.
-fn arrival_across(degrees: Str, date: Str, from_zone: Str = "UTC", to_zone: Str = "UTC") -> Text {
+// Returns when a flight on that date lands, between two cities on the equator. Each is given by its
+// time zone and its longitude.
+fn arrival_across(from: (Str, Str), to: (Str, Str), date: Str) -> Text {
   world = airports.parse(
     "city,airports,zone,time_zone,latitude,longitude\n"
-      + "A,AAA,Z,{from_zone},0,0\nB,BBB,Z,{to_zone},0,{degrees}"
+      + "A,AAA,Z,{from.0},0,{from.1}\nB,BBB,Z,{to.0},0,{to.1}"
   )
   of(routing.parse("AAA BA {date} BBB"), world)[0].arrival.in_utc()
 }
 
 // These are 1,500 and 1,501 whole miles.
 test "a flight is long if it's over 1,500 miles" {
-  expect arrival_across("21.715", "01MAR27") == "2027-03-01T02:05:00Z 2027-03-01T23:59:00Z"
-  expect arrival_across("21.72", "01MAR27") == "2027-03-01T02:05:00Z 2027-03-02T05:09:00Z"
+  expect arrival_across(("UTC", "0"), ("UTC", "21.715"), "01MAR27")
+    == "2027-03-01T02:05:00Z 2027-03-01T23:59:00Z"
+  expect arrival_across(("UTC", "0"), ("UTC", "21.72"), "01MAR27")
+    == "2027-03-01T02:05:00Z 2027-03-02T05:09:00Z"
 }
 
 test "a long flight may leave on a date that its destination skips" {
-  expect arrival_across("21.72", "30DEC11", to_zone: "Pacific/Apia")
-    == "2011-12-30T10:00:00Z 2011-12-31T05:09:00Z"
+  expect arrival_across(("Asia/Tokyo", "150"), ("Pacific/Apia", "171.72"), "30DEC11")
+    == "2011-12-30T10:00:00Z 2011-12-30T20:09:00Z"
 }
 
 // These clocks were 31 hours apart.
 test "a long flight that can only land on an earlier date is impossible" {
-  expect arrival_across("21.72", "01MAR1800", "America/Juneau", "Asia/Manila") fails :impossible(_)
+  expect arrival_across(
+    ("America/Juneau", "-170"),
+    ("Asia/Manila", "168.28"),
+    "01MAR1800",
+  ) fails :impossible(_)
 }
 
 test "a time that the clocks repeat may be either, and one that they skip is refused" {
