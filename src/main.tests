@@ -821,6 +821,15 @@ test "a date over the date line may be in the year before" with scenarios {
   })
 }
 
+test "a trip over the date line that lacks its -1 is told to add it" with scenarios {
+  with_tool(() => {
+    expect check("AKL QF 02MAR27 xHNL AA 01MAR LAX") == refusal(
+      "HNL-LAX leaves before the previous flight lands: if AKL-HNL lands the day before it leaves, add -1"
+    )
+    expect check("AKL QF 02MAR27-1 xHNL AA 01MAR LAX").exit_code == 0
+  })
+}
+
 test "a date two days before the previous one is a year on" with scenarios {
   with_tool(() => {
     expect check_under(`"max_trip_days": 330`, "JFK BA 10MAR27 LHR BA 08MAR JFK") == CommandResult {
