@@ -89,6 +89,32 @@ test "flights have to be in order" {
     is some(:leaves_before_arriving("DCA", "MIA", _))
 }
 
+// The first flight leaves on New Year's Day, and may be the trip's second. The next may follow a
+// gap.
+test "-1 is suggested just for a flight with no day mark, if the next is dated the day before" {
+  opening = each("", "SYD QF 20DEC27+1 ")
+  (origin, stop, onward, times) = each(
+    ("AKL", "HNL", "HNL", " 1000-1945"),
+    ("HND", "HNL", "SFO", " 2100-0900"),
+    ("JFK", "LHR", "LHR", " 0900-2100"),
+    ("JFK", "BOS", "BOS", " 0800-0900"),
+  )
+  (written_times, mark) = (each("", times), each("", "+0", "-0", "+1"))
+  date = each("30DEC27", "31DEC27", "31DEC28", "01JAN28")
+  text =
+    "{opening}{origin} AA 01JAN28{written_times}{mark} {stop}//{onward} AA {date} 0030-2330 MIA"
+  message = conflict_in(text)?.message() else ""
+  if date == "31DEC27" {
+    expect message.starts_with("{onward}-MIA leaves before the previous flight lands")
+  }
+
+  if date == "31DEC27" and mark == "" {
+    expect message.ends_with(": if {origin}-{stop} lands the day before it leaves, add -1")
+  } else {
+    expect not message.contains("add -1")
+  }
+}
+
 // New York is 3,461 miles from London, and five hours behind it.
 test "a flight takes a minute for every 12 miles, rounded down" {
   arrival = each("1500", "1501", "1947")
