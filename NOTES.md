@@ -52,6 +52,8 @@
 - A routing is refused if it has an unknown airport, or a time that the clocks skip.
 - An impossible routing's message names the first flight or gap that can't fit. A flight is said to
   land before it leaves only if its own dates and times say so. Otherwise it's too quick.
+- The advice to add `-1` ends the message, after any least time of the previous flight. It goes by
+  the dates alone, wherever that flight goes. Times aren't a day mark, but a `+0` after them is.
 - A routing that never leaves one city, and is impossible too, is refused for both in one message.
 - A time that the clocks repeat may mean either moment, and a stop is unsettled if that decides its
   kind. On that 25-hour day, a stop within one date may be unsettled under a 24-hour limit.

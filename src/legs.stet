@@ -67,9 +67,15 @@ fn Travel.takes(self) -> Text {
 }
 
 // Why no timetable fits. `held_up_by` is the previous flight, if its least time set its landing.
+// `may_lack_mark` is that flight too, if its dates suggest that it needs a -1.
 pub type Conflict =
   | lands_before_leaving(origin: Text, destination: Text)
-  | leaves_before_arriving(origin: Text, destination: Text, held_up_by: Travel?)
+  | leaves_before_arriving(
+    origin: Text,
+    destination: Text,
+    held_up_by: Travel?,
+    may_lack_mark: Travel?,
+  )
   | flight_too_quick(Travel)
   | gap_too_quick(Travel)
 
@@ -78,9 +84,12 @@ fn Conflict.message(self) -> Text {
   match self {
     :lands_before_leaving(origin, destination) =>
       "{origin}-{destination} lands before it leaves: {advice}"
-    :leaves_before_arriving(origin, destination, held_up_by) => {
+    :leaves_before_arriving(origin, destination, held_up_by, may_lack_mark) => {
       reason = held_up_by.map(flight => ": {flight.from}-{flight.to} {flight.takes()}") else ""
-      "{origin}-{destination} leaves before the previous flight lands{reason}"
+      hint = may_lack_mark.map(
+        flight => ": if {flight.from}-{flight.to} lands the day before it leaves, add -1"
+      ) else ""
+      "{origin}-{destination} leaves before the previous flight lands{reason}{hint}"
     }
     :flight_too_quick(flight) =>
       "{flight.from}-{flight.to} is too quick, since it {flight.takes()}: {advice}"
@@ -196,7 +205,7 @@ fn arrival_window(
 
   // Agents seldom write the +1 or +2 on a long flight, so leaving it off rules out no later date.
   is_long = miles_between(origin, destination) > longest_short_flight_miles
-  if is_long and schedule.day_shift is none {
+  if is_long and schedule.times is none and schedule.day_shift is none {
     return Window {
       earliest: max(clocks.start_of_day(schedule.date), soonest),
       latest: departure.latest + greatest_flight_time(origin, destination),
@@ -279,6 +288,17 @@ pub spec fn can_be_flown(legs: [Leg]) -> Bool {
   any passages: List<Passage> { is_timetable(passages, legs) }
 }
 
+// Returns the flight before this one, if it has no day mark and is dated a day later. One that
+// crosses the date line can land the day before it leaves.
+fn unmarked_flight_before(legs: [Leg], at: Size) -> Travel? {
+  require at < legs.size
+
+  before = try legs.get(at - 1)
+  schedule = before.flight.schedule
+  is_day_later = schedule.date.plus_days(-1) == legs[at].flight.schedule.date
+  if is_day_later and schedule.day_shift is none { Travel.of(before) } else { none }
+}
+
 // Comparing neighbors isn't enough, since a flight with no times may fit either of two that don't
 // fit each other. So this follows the earliest moment at which the traveler can be ready.
 fn check_order(legs: [Leg]) {
@@ -300,7 +320,12 @@ fn check_order(legs: [Leg]) {
     flight = leg.flight
     if not leg.departure.reaches(ready) {
       fail LegError.impossible(
-        :leaves_before_arriving(flight.origin, flight.destination, held_up_by)
+        :leaves_before_arriving(
+          flight.origin,
+          flight.destination,
+          held_up_by,
+          unmarked_flight_before(legs, at),
+        )
       )
     }
 

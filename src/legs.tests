@@ -84,9 +84,9 @@ test "flights have to be in order" {
   expect conflict_in("JFK BA 01MAR27 1830-0630 LHR") == :lands_before_leaving("JFK", "LHR")
   expect conflict_in("JFK BA 01MAR27 1000-1459 LHR") == :lands_before_leaving("JFK", "LHR")
   expect conflict_in("JFK BA 01MAR27+1 LHR BA 01MAR27 CDG")
-    == :leaves_before_arriving("LHR", "CDG", none)
+    == :leaves_before_arriving("LHR", "CDG", none, none)
   expect conflict_in("JFK AA 01MAR27 1800-1900 BOS AA 01MAR27 DCA AA 01MAR27 0900-1200 MIA")
-    is some(:leaves_before_arriving("DCA", "MIA", _))
+    is some(:leaves_before_arriving("DCA", "MIA", _, none))
 }
 
 // The first flight leaves on New Year's Day, and may be the trip's second. The next may follow a
@@ -140,7 +140,7 @@ test "a gap takes a minute for every 12 miles, rounded down" {
 test "a flight with no times still takes its least time" {
   start = "JFK AA 01MAR27 0800-0900 BOS AA 01MAR27 DCA"
   expect conflict_in("{start} AA 01MAR27 0931-1200 MIA")
-    == :leaves_before_arriving("DCA", "MIA", Travel { from: "BOS", to: "DCA", least: 32m })
+    == :leaves_before_arriving("DCA", "MIA", Travel { from: "BOS", to: "DCA", least: 32m }, none)
   expect conflict_in("{start} AA 01MAR27 0932-1200 MIA") is none
 }
 
@@ -154,7 +154,7 @@ test "a flight that's left too little of its date is only too quick" {
 test "a repeated time isn't any of the moments between its two" {
   start = "BOS AA 07NOV27 0130-0120 JFK"
   expect conflict_in("{start} AA 07NOV27 0119-0500 MIA")
-    == :leaves_before_arriving("JFK", "MIA", none)
+    == :leaves_before_arriving("JFK", "MIA", none, none)
   expect conflict_in("{start} AA 07NOV27 0120-0500 MIA") is none
 }
 

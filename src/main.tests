@@ -194,7 +194,8 @@ test "each refusal of a routing names what's wrong" with scenarios {
     ("JFK BA 01MAR27 LHR BA 28MAR 0130-0500 CDG", "the clocks at LHR skip that time on 28MAR27"),
     (
       "JFK BA 10MAR27 LHR BA 09MAR JFK",
-      "LHR-JFK leaves before the previous flight lands: JFK-LHR takes at least 288 minutes",
+      "LHR-JFK leaves before the previous flight lands: JFK-LHR takes at least 288 minutes: "
+        + "if JFK-LHR lands the day before it leaves, add -1",
     ),
   )
   with_tool(() => { expect check(typed) == refusal(message) })

@@ -15,8 +15,8 @@ pub data Times { departure: time.TimeOfDay, arrival: time.TimeOfDay }
 pub data Schedule {
   date: time.Date,  // The local date of departure.
   times: Times? = none,
-  day_shift: DayShift? = none,  // How many dates later it lands, if a day mark or its times say.
-} where times is none or day_shift is not none
+  day_shift: DayShift? = none,  // How many dates later it lands, if it has a day mark.
+}
 
 // A routing is a list of these. An overland gap has no entry of its own: it's where one flight's
 // destination isn't the next one's origin. So nothing can count it as a flight.
@@ -132,7 +132,7 @@ fn Words.schedule(edit self, previous: time.Date?) -> Schedule {
   times_word = @next(:times)
   (times_text, day_shift) = split_day_shift(times_word)
   times = parse_times(times_text) else fail SyntaxError.unexpected(:times, times_word)
-  Schedule { date, times, day_shift: day_shift else 0 }
+  Schedule { date, times, day_shift }
 }
 
 // Takes an ending such as +1 or -1 off a word.

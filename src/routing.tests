@@ -208,22 +208,29 @@ fn clock(minute: Minute) -> time.TimeOfDay {
   time.TimeOfDay.from_ms_since_midnight(minute * 60_000)
 }
 
+// Times already say that a flight lands on the same date, so the standard spelling drops their +0.
+fn without_idle_mark(flight: Flight) -> Flight {
+  if flight.schedule.times is none or flight.schedule.day_shift != 0 { return flight }
+  Flight { ..flight, schedule: Schedule { ..flight.schedule, day_shift: none } }
+}
+
 test "the standard spelling reads back as the same flights" (hops: List<Hop>) {
   var flights = List<Flight>()
   for hop in hops.filter(hop => hop.origin != hop.destination) {
     times = hop.times.map(pair => Times { departure: clock(pair.0), arrival: clock(pair.1) })
-    day_shift = if times is none { hop.day_shift } else { some(hop.day_shift else 0) }
     flights.push(Flight {
       origin: hop.origin.airport(),
       destination: hop.destination.airport(),
       carrier: "X3",
       number: hop.number.map(number => "{number}") else "",
-      schedule: Schedule { date: hop.date, times, day_shift },
+      schedule: Schedule { date: hop.date, times, day_shift: hop.day_shift },
       follows_x: hop.follows_x and not flights.is_empty(),
     })
   }
 
-  if not flights.is_empty() { expect parse(format(flights)) == flights }
+  if not flights.is_empty() {
+    expect parse(format(flights)) == flights.map(without_idle_mark)
+  }
 }
 
 // Dates that are drawn freely are seldom near either end of the twelve months.
@@ -246,7 +253,7 @@ test "a damaged routing is refused, or reads back the same" (position: u16, dama
   text = "JFK BA178 01MAR27 18:30-0630+1 x/LHR B6 2027-03-02-1 CDG//FCO AZ 9MAR2027 JFK AA 5APR BOS"
   at = Int(position) % text.size
   flights = parse("{text[..at]}{damage}{text[at + 1..]}") catch _ { return }
-  expect parse(format(flights)) == flights
+  expect parse(format(flights)) == flights.map(without_idle_mark)
 }
 
 // Reading back can't catch a slip that both directions make, such as a month in the wrong place.
