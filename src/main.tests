@@ -42,6 +42,17 @@ test "a routing that can't be read exits with 2" with scenarios {
   })
 }
 
+test "a bad date isn't blamed on its year" with scenarios {
+  (typed, message) = each(
+    ("JFK BA 01FEB27 LHR BA 29FEB27 JFK", `there's no such date as "29FEB27"`),
+    ("JFK BA 31APR27 LHR", `there's no such date as "31APR27"`),
+    ("JFK BA 2027-04-31 LHR", `there's no such date as "2027-04-31"`),
+    ("JFK BA 01MAR27 LHR BA 10MRA JFK", `expected a date, such as 10MAR, but found "10MRA"`),
+    ("JFK BA 01MAR27 LHR BA", "expected a date, such as 10MAR, but the routing ends"),
+  )
+  with_tool(() => { expect check(typed) == refusal(message) })
+}
+
 test "an open jaw is reported in full" with scenarios {
   with_tool(() => {
     expect check("jfk ba178 1mar27 1830-0630+1 lhr ba304 2mar27 0845-1100 cdg//fco az 9mar27 ewr")
