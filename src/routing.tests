@@ -83,6 +83,57 @@ test "a later date needs its day and its month" {
   expect parse("JFK BA 01MAR27 LHR BA {date} JFK") fails :unexpected(:date, _)
 }
 
+// Returns why a routing is refused that ends with this word as a date, and an airport.
+fn complaint_about(word: Str, is_first: Bool) -> Text? {
+  opening = if is_first { "LHR" } else { "JFK BA 01MAR27 LHR" }
+  _ = parse("{opening} BA {word} JFK") catch e { return e.message() }
+  none
+}
+
+// Months and days are drawn near their limits, on both sides.
+type DrawnYear = Int where 0 <= it <= 9999
+type DrawnMonth = Int where 0 <= it <= 13
+type DrawnDay = Int where 0 <= it <= 33
+
+test "a date with its year is read if it exists, and is otherwise said not to" (
+  year: DrawnYear,
+  month: DrawnMonth,
+  day: DrawnDay,
+  is_first: Bool,
+) {
+  var spellings: List<(Int, Text)> = [
+    (year, "{year.zero_pad(4)}-{month.zero_pad(2)}-{day.zero_pad(2)}"),
+  ]
+  if time.Month.of(month) is some(known) {
+    spellings.push((year, "{day}{month_code(known)}{year.zero_pad(4)}"))
+    spellings.push(
+      (2000 + year % 100, "{day.zero_pad(2)}{month_code(known)}{(year % 100).zero_pad(2)}")
+    )
+  }
+
+  for (meant, date) in spellings {
+    for word in [date, "{date}+1"] {
+      expect complaint_about(word, is_first)
+        == if time.Date.of(meant, month, day) is none {
+          some("there's no such date as \"{word}\"")
+        } else {
+          none
+        }
+    }
+  }
+}
+
+test "a word that's no date is asked for a year on the first flight only" (
+  position: u8,
+  is_first: Bool,
+) {
+  date = each("10MAR", "10MAR27", "31APR2027", "2027-03-10", "2027-04-31")
+  at = Int(position) % date.size
+  word = "{date[..at]}{each("Q", ".", "é")}{date[at + 1..]}"
+  wanted = if is_first { "a date with its year, such as 01MAR27" } else { "a date, such as 10MAR" }
+  expect complaint_about(word, is_first) == "expected {wanted}, but found \"{word}\""
+}
+
 fn dates_in(text: Str) -> List<Text> { parse(text).map(flight => "{flight.schedule.date}") }
 
 test "a date with no year is in the twelve months from the day before the previous flight" {
