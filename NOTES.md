@@ -40,8 +40,9 @@
 - A two-digit year is in the 2000s. A year that's left out may be any, so `05JAN` after `28DEC99` is
   in 2100. It's refused if it would be before the year 0 or after 9999.
 - Twelve months that begin on 29 February run to the end of the next 28 February.
-- A word that's no date in either form, such as `10MRA` or `31APR27`, is refused with the same
-  message wherever it is, whose example has a year.
+- A date that's written properly with its year, but doesn't exist, such as `31APR27`, `00MAR27` or
+  `2027-13-01`, is told so on any flight. A word that's no date, such as `10MRA`, is asked for a year
+  on the first flight only. Either message quotes the whole word, with any day mark.
 - An x on the first or last airport, a gap that isn't between two flights, and a flight from an
   airport to itself are refused. A gap from an airport to itself is dropped.
 - An x on either side of a gap marks the whole stop. The standard routing puts it on the first.

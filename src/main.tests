@@ -35,8 +35,9 @@ test "a routing that can't be read exits with 2" with scenarios {
   with_tool(() => {
     expect check("JFK BA 01MAR LHR")
       == refusal(`the first date needs its year, as in 01MAR27, but found "01MAR"`)
-    expect check("JFK BA 29FEB27 LHR")
-      == refusal(`expected a date with its year, such as 01MAR27, but found "29FEB27"`)
+    expect check("JFK BA 29FEB27 LHR") == refusal(`there's no such date as "29FEB27"`)
+    expect check("JFK BA 10MRA27 LHR")
+      == refusal(`expected a date with its year, such as 01MAR27, but found "10MRA27"`)
     expect check("") == refusal("expected an airport, such as LHR, but the routing ends")
     expect check("", input: [0xff]) == refusal("the routing isn't UTF-8 text")
   })

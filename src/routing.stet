@@ -32,7 +32,8 @@ pub data Flight {
 pub table Part | description: Str {
   airport      | "an airport, such as LHR"
   carrier      | "a carrier, such as BA or BA178"
-  date         | "a date with its year, such as 01MAR27"
+  first_date   | "a date with its year, such as 01MAR27"
+  later_date   | "a date, such as 10MAR"
   times        | "a departure and an arrival time, such as 1830-0630+1"
 }
 
@@ -43,6 +44,7 @@ pub type SyntaxError =
   | gap_at_end
   | flight_to_itself(Text)
   | needs_year(Text)
+  | not_on_calendar(Text)
   | no_such_date(word: Text, previous: time.Date)
 
 pub fn SyntaxError.message(self) -> Text {
@@ -53,6 +55,7 @@ pub fn SyntaxError.message(self) -> Text {
     :gap_at_end => "an overland gap has to be between two flights"
     :flight_to_itself(airport) => "a flight can't go from {airport} to {airport}"
     :needs_year(word) => "the first date needs its year, as in 01MAR27, but found \"{word}\""
+    :not_on_calendar(word) => "there's no such date as \"{word}\""
     :no_such_date(word, previous) =>
       "there's no \"{word}\" in the twelve months from the day before {format_date(previous)}"
   }
@@ -109,10 +112,12 @@ fn Words.carrier(edit self) -> (CarrierCode, Text) {
 
 // Returns a date and any day mark on it. `previous` is the previous flight's date, if there is one.
 fn Words.date(edit self, previous: time.Date?) -> (time.Date, DayShift?) {
-  word = @next(:date)
+  wanted: Part = if previous is none { :first_date } else { :later_date }
+  word = @next(wanted)
   (text, day_shift) = split_day_shift(word)
-  date = match parse_date(text) else fail SyntaxError.unexpected(:date, word) {
-    :with_year(given) => given
+  date = match parse_date(text) else fail SyntaxError.unexpected(wanted, word) {
+    :with_year(year, month, day) =>
+      time.Date.of(year, month, day) else fail SyntaxError.not_on_calendar(word)
     :without_year(month, day) => {
       before = previous else fail SyntaxError.needs_year(word)
       date_following(before, month, day) else fail SyntaxError.no_such_date(word, before)
@@ -149,21 +154,35 @@ fn month_code(month: time.Month) -> Text {
   time.month_names[month - 1].first_bytes(3).upper_ascii()
 }
 
-type WrittenDate = with_year(time.Date) | without_year(month: time.Month, day: Int)
+// A date that's written properly, but may not exist.
+type WrittenDate =
+  | with_year(year: Int, month: Int, day: Int)
+  | without_year(month: time.Month, day: Int)
 
 // Reads 1MAR27, 01MAR27, 01MAR2027, 2027-03-01, 1MAR or 01MAR.
 fn parse_date(text: Str) -> WrittenDate? {
-  if text.has('-') { return WrittenDate.with_year(try time.Date.parse(text)) }
+  if text.has('-') { return parse_iso_date(text) }
   for month in 1..=12 {
     (digits, some(year)) = text.cut_text(month_code(month)) else continue
     if digits.size > 2 or year.size is not 0 | 2 | 4 { return none }
     day = try digits.parse_digits(10)
     if year.is_empty() { return WrittenDate.without_year(month, day) }
     century = if year.size == 2 { 2000 } else { 0 }
-    return WrittenDate.with_year(try time.Date.of(century + try year.parse_digits(10), month, day))
+    return WrittenDate.with_year(century + try year.parse_digits(10), month, day)
   }
 
   none
+}
+
+// time.Date.parse wouldn't tell a date that doesn't exist from a word that's no date.
+fn parse_iso_date(text: Str) -> WrittenDate? {
+  [year, month, day] = text.split('-').list() else return none
+  if (year.size, month.size, day.size) != (4, 2, 2) { return none }
+  WrittenDate.with_year(
+    try year.parse_digits(10),
+    try month.parse_digits(10),
+    try day.parse_digits(10),
+  )
 }
 
 // The date is no sooner than the day before `previous`, and before that day's anniversary.

@@ -54,7 +54,7 @@ test "a day mark for the same date is kept as +0, unless the flight has times" {
 test "a routing that can't be read says why" {
   expect parse("") fails :ends_early(:airport)
   expect parse("JFK") fails :ends_early(:carrier)
-  expect parse("JFK BA") fails :ends_early(:date)
+  expect parse("JFK BA") fails :ends_early(:first_date)
   expect parse("JFK BA 01MAR27") fails :ends_early(:airport)
   expect parse("JFK LHR") fails :unexpected(:carrier, "LHR")
   expect parse("JFK 01MAR27 LHR") fails :unexpected(:carrier, "01MAR27")
@@ -69,8 +69,14 @@ test "a routing that can't be read says why" {
 }
 
 test "a date has to exist" {
-  date = each("29FEB27", "00MAR27", "MAR27", "01MAR027", "2027-13-01", "01MAR27+10")
-  expect parse("JFK BA {date} LHR") fails :unexpected(:date, _)
+  opening = each("LHR", "JFK BA 01FEB27 LHR")
+  date = each("29FEB27", "00MAR27", "99MAR27", "29FEB2100", "2027-13-01")
+  expect parse("{opening} BA {date} JFK") fails :not_on_calendar(_)
+}
+
+test "a date has to be written properly" {
+  date = each("MAR27", "01MAR027", "01MAR27+10", "2027-4-31", "27-04-31", "2027-+4-30")
+  expect parse("JFK BA {date} LHR") fails :unexpected(:first_date, _)
 }
 
 test "the first date needs its year" {
@@ -79,8 +85,8 @@ test "the first date needs its year" {
 }
 
 test "a later date needs its day and its month" {
-  date = each("MAR", "10", "10MRA", "010MAR", "+1MAR", "10MAR2", "10MAR+10", "03-10", "29FEB27")
-  expect parse("JFK BA 01MAR27 LHR BA {date} JFK") fails :unexpected(:date, _)
+  date = each("MAR", "10", "10MRA", "010MAR", "+1MAR", "10MAR2", "10MAR+10", "03-10")
+  expect parse("JFK BA 01MAR27 LHR BA {date} JFK") fails :unexpected(:later_date, _)
 }
 
 // Returns why a routing is refused that ends with this word as a date, and an airport.
