@@ -1,11 +1,5 @@
 # Notes
 
-## Open questions about the spec
-- The standard routing is meant to give the year on its first date only. But without its year,
-  `JFK BA 01MAR27 LHR BA 10MAR28 JFK` would come home in 2027, against rules 7 and 10. So a later
-  date keeps its year just when it would be read as another date, or refused, without it. Is that
-  what's wanted?
-
 ## Rules that must always hold
 1. Travel overland is never counted as a flown segment.
 2. Using another airport of the same city never changes what kind of trip I have.
@@ -39,6 +33,7 @@
 - Only a gap at the turnaround makes a trip open-ended. The rules can limit the others.
 - A two-digit year is in the 2000s. A year that's left out may be any, so `05JAN` after `28DEC99` is
   in 2100. It's refused if it would be before the year 0 or after 9999.
+- In the standard routing, a later date keeps its year just when it wouldn't read back without it.
 - Twelve months that begin on 29 February run to the end of the next 28 February.
 - A date that's written properly with its year, but doesn't exist, such as `31APR27`, `00MAR27` or
   `2027-13-01`, is told so on any flight. A word that's no date, such as `10MRA`, is asked for a year
