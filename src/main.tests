@@ -483,6 +483,7 @@ test "a trip to nowhere is refused, whatever else is wrong with its timing" with
     ("JFK AA 01MAR27 EWR", ""),
     ("JFK AA 01MAR27 EWR // LGA AA 09MAR27 JFK", ""),
     ("JFK AA 01MAR27 xEWR AA 02MAR27 LGA", ""),
+    ("JFK AA 14MAR27 0230-0400 EWR", ", and the clocks at JFK skip that time on 14MAR27"),
     (
       "JFK AA 01MAR27 1000-0900 EWR",
       ", and JFK-EWR lands before it leaves: if it lands on a later date, add +1 or +2",
@@ -741,9 +742,27 @@ test "one condition may serve two rules" with scenarios {
 
 test "a repeated clock time may leave a stop unsettled" with scenarios {
   with_tool(() => {
-    checked = check("BOS AA 06NOV27 0100-0200 JFK AA 07NOV27 0130-0500 MIA")
-    expect checked.exit_code == 4
-    expect checked.stdout.contains("Unsettled:   1: JFK until 07NOV27 (23h 30m to 1d 30m)\n")
+    expect check_under(
+      `"max_one_way_stopovers": 0`,
+      "BOS AA 06NOV27 0100-0200 JFK AA 07NOV27 0130-0500 MIA",
+    )
+      == CommandResult {
+        exit_code: 4,
+        stdout: """
+          Routing:     BOS AA 06NOV27 0100-0200 JFK AA 07NOV 0130-0500 MIA
+          Journey:     one way from Boston to Miami
+          Turnaround:  none
+          Segments:    2 flown
+          Overland:    0
+          Stopovers:   0
+          Connections: 0
+          Unsettled:   1: JFK until 07NOV27 (23h 30m to 1d 30m)
+          At risk:     max_one_way_stopovers: depends on JFK until 07NOV27
+          Valid if:    JFK until 07NOV27 is a connection
+          Result:      undecided for Example Miles: check the landing dates and times
+
+          """,
+      }
   })
 }
 
@@ -879,6 +898,81 @@ test "29FEB is read if the twelve months have one" with scenarios {
 
         """,
     }
+  })
+}
+
+test "a trip that's open at both ends is told of each" with scenarios {
+  with_tool(() => {
+    expect check_under(
+      `"max_segments": 3, "max_overland_gaps": 0, "max_open_jaws": 1, `
+        + `"open_jaws_within_zone": true, "no_home_zone_stopovers": true`,
+      "bos aa 1jun27 08:00-09:30 jfk ba 4jun 0800-2000 x/lhr//lgw ba 5jun 0900-1230 fco // dxb "
+        + "qr 15jun 0200-1000 mia",
+    )
+      == CommandResult {
+        exit_code: 1,
+        stdout: """
+          Routing:     BOS AA 01JUN27 0800-0930 JFK BA 04JUN 0800-2000 xLHR // LGW BA 05JUN 0900-1230 FCO // DXB QR 15JUN 0200-1000 MIA
+          Journey:     open jaw from Boston to Rome, back from Dubai to Miami
+          Turnaround:  FCO // DXB (9d 11h 30m)
+          Segments:    4 flown
+          Overland:    2: LHR // LGW, FCO // DXB
+          Stopovers:   1: JFK (2d 22h 30m)
+          Connections: 1: LHR // LGW (13h)
+          Broken:      max_segments: 4 flown segments, and the limit is 3
+          Broken:      max_overland_gaps: 1 overland gap between cities, and the limit is 0
+          Broken:      max_open_jaws: 2 open jaws, and the limit is 1
+          Broken:      open_jaws_within_zone: Rome is in Europe, but Dubai is in Middle East
+          Broken:      no_home_zone_stopovers: the stopover at JFK is in North America
+          Result:      not valid for Example Miles, 5 rules broken
+
+          """,
+      }
+  })
+}
+
+// London's clocks go forward during the first stop.
+test "a date that's over a year on keeps its year in the standard routing" with scenarios {
+  with_tool(() => {
+    write_file("rules.json", `{"program": "Example Miles", "max_connection_hours": 24}`)
+    expect check("JFK BA 26MAR27 2100-0900+1 LHR BA 28MAR 0930-1200 CDG AF 10APR28 JFK")
+      == CommandResult {
+        stdout: """
+          Routing:     JFK BA 26MAR27 2100-0900+1 xLHR BA 28MAR 0930-1200 CDG AF 10APR28 JFK
+          Journey:     round trip from New York to Paris
+          Turnaround:  CDG (at least 378d 12h)
+          Segments:    3 flown
+          Overland:    0
+          Stopovers:   0
+          Connections: 1: LHR (23h 30m)
+          Flagged:     LHR has no x, but is a connection (23h 30m)
+          Result:      valid for Example Miles
+
+          """,
+      }
+  })
+}
+
+test "a round trip with no stay turns at a connection, which is still listed as one"
+    with scenarios {
+  with_tool(() => {
+    expect check_under(
+      `"max_stopovers": 0`,
+      "JFK AA 01APR27 0600-0700+0 xBOS AA 01APR 0900-1100 x ORD AA 01APR 1400-1700 LGA",
+    )
+      == CommandResult {
+        stdout: """
+          Routing:     JFK AA 01APR27 0600-0700 xBOS AA 01APR 0900-1100 xORD AA 01APR 1400-1700 LGA
+          Journey:     round trip from New York to Chicago
+          Turnaround:  ORD (3h)
+          Segments:    3 flown
+          Overland:    0
+          Stopovers:   0
+          Connections: 2: BOS (2h), ORD (3h)
+          Result:      valid for Example Miles
+
+          """,
+      }
   })
 }
 
