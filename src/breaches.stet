@@ -1,7 +1,6 @@
 // Checks a trip against a program's rules.
 import time
 import ./journey { Direction, Journey }
-import ./legs { Leg }
 import ./routing { format_date }
 import ./rule_meanings { is_broken, is_forbidden, is_in, stops_over_in }
 import ./rules { Blackout, Limit, Rules, Transit }
@@ -116,13 +115,11 @@ fn wrong_transits(award: Rules, route: Trip, found: Journey) -> List<Text> {
     .flat_map(direction => forbidden_passages(award.forbidden_transits, direction))
 }
 
-fn sector(leg: Leg) -> Text { "{leg.flight.origin}-{leg.flight.destination}" }
-
 fn other_carriers(award: Rules, route: Trip) -> List<Text> {
   allowed = award.carriers else return []
   route.legs
     .filter(leg => not allowed.has(leg.flight.carrier))
-    .map(leg => "{sector(leg)} is on {leg.flight.carrier}, which isn't allowed")
+    .map(leg => "{leg.flight.sector()} is on {leg.flight.carrier}, which isn't allowed")
 }
 
 fn flights_during(blackout: Blackout, route: Trip) -> List<Text> {
@@ -133,7 +130,7 @@ fn flights_during(blackout: Blackout, route: Trip) -> List<Text> {
   route.legs
     .filter(leg => blackout.from <= leg.flight.schedule.date <= blackout.to)
     .map(
-      leg => "{sector(leg)} leaves on {format_date(leg.flight.schedule.date)}, in the blackout from {period}"
+      leg => "{leg.flight.sector()} leaves on {format_date(leg.flight.schedule.date)}, in the blackout from {period}"
     )
 }
 

@@ -2,7 +2,7 @@
 import time
 import zone
 import ./airports { Airports, City, miles_between }
-import ./routing { Flight }
+import ./routing { Flight, Sector }
 
 // When something may happen. With no time given, that's a span, which is empty if it ends before it
 // begins. With a time, it's one moment, or either of two if the clocks repeat that time.
@@ -27,6 +27,7 @@ pub fn Window.first_from(self, start: Moment) -> Moment {
 }
 
 pub data Leg { flight: Flight, origin: City, destination: City, departure: Window, arrival: Window }
+  where departure.earliest <= departure.latest
 
 const fastest_miles_per_minute = 12
 const slowest_miles_per_minute = 6
@@ -43,57 +44,44 @@ fn greatest_flight_time(from: City, to: City) -> Duration {
   1h + 1m * (miles_between(from, to) / slowest_miles_per_minute)
 }
 
-// A flight or a gap, by its two airports, with the least time that it takes.
-pub data Travel { from: Text, to: Text, least: Duration }
-
-fn Travel.of(leg: Leg) -> Travel {
-  Travel {
-    from: leg.flight.origin,
-    to: leg.flight.destination,
-    least: least_flight_time(leg.origin, leg.destination),
-  }
+// What may explain why a flight leaves before this one lands.
+pub data PreviousFlight {
+  sector: Sector,
+  least_time: Duration?,      // This is given only if it's what set the landing.
+  may_land_day_before: Bool,  // Whether the dates suggest that it needs a -1.
 }
 
-fn Travel.between(before: Leg, after: Leg) -> Travel {
-  Travel {
-    from: before.flight.destination,
-    to: after.flight.origin,
-    least: least_gap_time(before.destination, after.origin),
-  }
-}
-
-fn Travel.takes(self) -> Text {
-  "takes at least {(@least / 1m).with_noun("minute", "minutes")}"
-}
-
-// Why no timetable fits. `held_up_by` is the previous flight, if its least time set its landing.
-// `may_lack_mark` is that flight too, if its dates suggest that it needs a -1.
+// Why no timetable fits. `least` is the least time that the flight or the gap takes.
 pub type Conflict =
-  | lands_before_leaving(origin: Text, destination: Text)
-  | leaves_before_arriving(
-    origin: Text,
-    destination: Text,
-    held_up_by: Travel?,
-    may_lack_mark: Travel?,
-  )
-  | flight_too_quick(Travel)
-  | gap_too_quick(Travel)
+  | lands_before_leaving(Sector)
+  | leaves_before_arriving(Sector, PreviousFlight)
+  | flight_too_quick(Sector, least: Duration)
+  | gap_too_quick(from: Text, to: Text, least: Duration)
+
+fn takes_at_least(least: Duration) -> Text {
+  "takes at least {(least / 1m).with_noun("minute", "minutes")}"
+}
+
+fn hints_about(previous: PreviousFlight) -> Text {
+  var hints = ""
+  if previous.least_time is some(least) { hints.add(": {previous.sector} {takes_at_least(least)}") }
+  if previous.may_land_day_before {
+    hints.add(": if {previous.sector} lands the day before it leaves, add -1")
+  }
+
+  hints
+}
 
 fn Conflict.message(self) -> Text {
   advice = "if it lands on a later date, add +1 or +2"
   match self {
-    :lands_before_leaving(origin, destination) =>
-      "{origin}-{destination} lands before it leaves: {advice}"
-    :leaves_before_arriving(origin, destination, held_up_by, may_lack_mark) => {
-      reason = held_up_by.map(flight => ": {flight.from}-{flight.to} {flight.takes()}") else ""
-      hint = may_lack_mark.map(
-        flight => ": if {flight.from}-{flight.to} lands the day before it leaves, add -1"
-      ) else ""
-      "{origin}-{destination} leaves before the previous flight lands{reason}{hint}"
-    }
-    :flight_too_quick(flight) =>
-      "{flight.from}-{flight.to} is too quick, since it {flight.takes()}: {advice}"
-    :gap_too_quick(gap) => "{gap.from} // {gap.to} is too quick, since it {gap.takes()} overland"
+    :lands_before_leaving(sector) => "{sector} lands before it leaves: {advice}"
+    :leaves_before_arriving(sector, previous) =>
+      "{sector} leaves before the previous flight lands{hints_about(previous)}"
+    :flight_too_quick(sector, least) =>
+      "{sector} is too quick, since it {takes_at_least(least)}: {advice}"
+    :gap_too_quick(from, to, least) =>
+      "{from} // {to} is too quick, since it {takes_at_least(least)} overland"
   }
 }
 
@@ -288,15 +276,29 @@ pub spec fn can_be_flown(legs: [Leg]) -> Bool {
   any passages: List<Passage> { is_timetable(passages, legs) }
 }
 
-// Returns the flight before this one, if it has no day mark and is dated a day later. One that
-// crosses the date line can land the day before it leaves.
-fn unmarked_flight_before(legs: [Leg], at: Size) -> Travel? {
-  require at < legs.size
+// A flight that crosses the date line can land the day before it leaves. That's suspected if it has
+// no day mark, and the next flight is dated the day before.
+fn may_land_day_before(flight: Flight, next: Flight) -> Bool {
+  flight.schedule.day_shift is none and flight.schedule.date.plus_days(-1) == next.schedule.date
+}
 
-  before = try legs.get(at - 1)
-  schedule = before.flight.schedule
-  is_day_later = schedule.date.plus_days(-1) == legs[at].flight.schedule.date
-  if is_day_later and schedule.day_shift is none { Travel.of(before) } else { none }
+// Fails unless a traveler who lands from `before` at `landing` can be there in time for `leg`.
+// Returns when they can be. `least_time` is that of `before`, if it's what set that landing.
+fn ready_after(before: Leg, landing: Moment, least_time: Duration?, leg: Leg) -> Moment {
+  if not leg.departure.reaches(landing) {
+    fail LegError.impossible(:leaves_before_arriving(leg.flight.sector(), PreviousFlight {
+      sector: before.flight.sector(),
+      least_time,
+      may_land_day_before: may_land_day_before(before.flight, leg.flight),
+    }))
+  }
+
+  least = least_gap_time(before.destination, leg.origin)
+  if not leg.departure.reaches(landing, least) {
+    fail LegError.impossible(:gap_too_quick(before.flight.destination, leg.flight.origin, least))
+  }
+
+  landing + least
 }
 
 // Comparing neighbors isn't enough, since a flight with no times may fit either of two that don't
@@ -309,7 +311,7 @@ fn check_order(legs: [Leg]) {
   spec var soonest = List<Passage>()
   prove is_timetable(soonest, legs[..0])
   var ready = (legs.first() else return).departure.earliest
-  var held_up_by: Travel? = none
+  var least_time: Duration? = none
   for at, leg in legs {
     invariant is_timetable(soonest, legs[..at])
     invariant ready == if at == 0 { legs[0].departure.earliest } else { soonest[at - 1].landing }
@@ -317,49 +319,25 @@ fn check_order(legs: [Leg]) {
       if is_timetable(other, legs) and at > 0 { ready <= other[at - 1].landing }
     }
 
-    flight = leg.flight
-    if not leg.departure.reaches(ready) {
-      fail LegError.impossible(
-        :leaves_before_arriving(
-          flight.origin,
-          flight.destination,
-          held_up_by,
-          unmarked_flight_before(legs, at),
-        )
-      )
-    }
-
-    if at > 0 {
-      gap = Travel.between(legs[at - 1], leg)
-      if not leg.departure.reaches(ready, gap.least) {
-        fail LegError.impossible(:gap_too_quick(gap))
-      }
-
-      ready += gap.least
-    }
-
+    if at > 0 { ready = ready_after(legs[at - 1], ready, least_time, leg) }
     if leg.arrival.latest < leg.departure.earliest {
-      fail LegError.impossible(:lands_before_leaving(flight.origin, flight.destination))
+      fail LegError.impossible(:lands_before_leaving(leg.flight.sector()))
     }
 
     takeoff = leg.departure.first_from(ready)
-    flown = Travel.of(leg)
-    if not leg.arrival.reaches(takeoff, flown.least) {
-      fail LegError.impossible(:flight_too_quick(flown))
+    least = least_flight_time(leg.origin, leg.destination)
+    if not leg.arrival.reaches(takeoff, least) {
+      fail LegError.impossible(:flight_too_quick(leg.flight.sector(), least))
     }
 
-    ready = leg.arrival.first_from(takeoff + flown.least)
-    held_up_by = if ready - takeoff == flown.least { flown } else { none }
+    ready = leg.arrival.first_from(takeoff + least)
+    least_time = if ready - takeoff == least { least } else { none }
     spec soonest = soonest + [Passage { takeoff, landing: ready }]
   }
 }
 
 // Returns a leg for each flight, if they can be flown in that order.
 pub fn of(flights: [Flight], world: Airports) -> List<Leg> {
-  claim if succeeds {
-    result.size == flights.size and every at, leg in result { leg.flight == flights[at] }
-  }
-
   claim if succeeds {
     are_legs_for(result, flights, world) and can_be_flown(result)
   }
@@ -399,16 +377,14 @@ pub spec fn must_take_too_long(leg: Leg) -> Bool {
 }
 
 // A flight that takes so long that its times or its day mark must be a slip.
-pub data TooLong { origin: Text, destination: Text }
+pub data TooLong { sector: Sector }
 
 pub fn TooLong.message(self) -> Text {
-  "{@origin}-{@destination} takes too long: check its times and its day mark"
+  "{@sector} takes too long: check its times and its day mark"
 }
 
 fn Leg.is_too_long(self) -> Bool {
-  claim if @departure.earliest <= @departure.latest and @arrival.earliest <= @arrival.latest {
-    result == must_take_too_long(self)
-  }
+  claim if @arrival.earliest <= @arrival.latest { result == must_take_too_long(self) }
 
   @arrival.earliest - @departure.latest
     > greatest_flight_time(@origin, @destination) + allowed_overrun
@@ -422,14 +398,12 @@ pub fn check_flight_times(legs: [Leg]) {
     any at, leg in legs {
       must_take_too_long(leg)
         and (every earlier in 0..at { not must_take_too_long(legs[earlier]) })
-        and named.origin == leg.flight.origin
-        and named.destination == leg.flight.destination
+        and named.sector.origin == leg.flight.origin
+        and named.sector.destination == leg.flight.destination
     }
   }
 
   for leg in legs {
-    if leg.is_too_long() {
-      fail TooLong { origin: leg.flight.origin, destination: leg.flight.destination }
-    }
+    if leg.is_too_long() { fail TooLong { sector: leg.flight.sector() } }
   }
 }

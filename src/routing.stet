@@ -29,6 +29,15 @@ pub data Flight {
   follows_x: Bool = false,  // Whether the stop before this flight is marked as a connection.
 }
 
+// A flight's two airports, which messages name it by, as in JFK-LHR.
+pub data Sector { origin: Text, destination: Text }
+
+pub Sector is Shown {
+  fn text(self) -> Text { "{@origin}-{@destination}" }
+}
+
+pub fn Flight.sector(self) -> Sector { Sector { origin: @origin, destination: @destination } }
+
 pub table Part | description: Str {
   airport      | "an airport, such as LHR"
   carrier      | "a carrier, such as BA or BA178"
