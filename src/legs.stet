@@ -58,48 +58,11 @@ pub type Conflict =
   | flight_too_quick(Sector, least: Duration)
   | gap_too_quick(from: Text, to: Text, least: Duration)
 
-fn takes_at_least(least: Duration) -> Text {
-  "takes at least {(least / 1m).with_noun("minute", "minutes")}"
-}
-
-fn hints_about(previous: PreviousFlight) -> Text {
-  var hints = ""
-  if previous.least_time is some(least) { hints.add(": {previous.sector} {takes_at_least(least)}") }
-  if previous.may_land_day_before {
-    hints.add(": if {previous.sector} lands the day before it leaves, add -1")
-  }
-
-  hints
-}
-
-fn Conflict.message(self) -> Text {
-  advice = "if it lands on a later date, add +1 or +2"
-  match self {
-    :lands_before_leaving(sector) => "{sector} lands before it leaves: {advice}"
-    :leaves_before_arriving(sector, previous) =>
-      "{sector} leaves before the previous flight lands{hints_about(previous)}"
-    :flight_too_quick(sector, least) =>
-      "{sector} is too quick, since it {takes_at_least(least)}: {advice}"
-    :gap_too_quick(from, to, least) =>
-      "{from} // {to} is too quick, since it {takes_at_least(least)} overland"
-  }
-}
-
 pub type LegError =
   | unknown_airport(Text)
   | no_such_time(airport: Text, date: time.Date)
   | past_the_calendar
   | impossible(Conflict)
-
-pub fn LegError.message(self) -> Text {
-  match self {
-    :unknown_airport(code) => "{code} isn't in the airports file"
-    :no_such_time(airport, date) =>
-      "the clocks at {airport} skip that time on {routing.format_date(date)}"
-    :past_the_calendar => "a date is too close to the end of the calendar"
-    :impossible(conflict) => conflict.message()
-  }
-}
 
 fn days_later(date: time.Date, days: Int) -> time.Date {
   date.plus_days(days) else fail LegError.past_the_calendar
@@ -223,26 +186,6 @@ fn locate(flight: Flight, world: Airports) -> Leg {
     else fail LegError.no_such_time(flight.origin, schedule.date)
   arrival = arrival_window(flight, origin, destination, departure, world)
   Leg { flight, origin, destination, departure, arrival }
-}
-
-pub spec fn are_all_in(city: Str, flights: [Flight], world: Airports) -> Bool {
-  every flight in flights {
-    world.city_of(flight.origin)?.name == city and world.city_of(flight.destination)?.name == city
-  }
-}
-
-// Returns the city that has every one of a routing's airports, if one does.
-pub fn only_city(flights: [Flight], world: Airports) -> Text? {
-  require not flights.is_empty()
-  claim every city: Text { (result == city) == are_all_in(city, flights, world) }
-
-  home = (try world.city_of(flights[0].origin)).name
-  for flight in flights {
-    if world.city_of(flight.origin)?.name != home { return none }
-    if world.city_of(flight.destination)?.name != home { return none }
-  }
-
-  home
 }
 
 // When a flight really leaves and lands.
@@ -376,13 +319,6 @@ pub spec fn must_take_too_long(leg: Leg) -> Bool {
   }
 }
 
-// A flight that takes so long that its times or its day mark must be a slip.
-pub data TooLong { sector: Sector }
-
-pub fn TooLong.message(self) -> Text {
-  "{@sector} takes too long: check its times and its day mark"
-}
-
 fn Leg.is_too_long(self) -> Bool {
   claim if @arrival.earliest <= @arrival.latest { result == must_take_too_long(self) }
 
@@ -390,20 +326,22 @@ fn Leg.is_too_long(self) -> Bool {
     > greatest_flight_time(@origin, @destination) + allowed_overrun
 }
 
-// Fails with the first flight that's too long. The flights beside it play no part.
-pub fn check_flight_times(legs: [Leg]) {
+// Returns the first flight that's too long. The flights beside it play no part.
+pub fn first_too_long(legs: [Leg]) -> Sector? {
   proved require can_be_flown(legs)
-  claim fails == any leg in legs { must_take_too_long(leg) }
-  claim if fails TooLong(named) {
+  claim (result is not none) == any leg in legs { must_take_too_long(leg) }
+  claim if result is some(named) {
     any at, leg in legs {
       must_take_too_long(leg)
         and (every earlier in 0..at { not must_take_too_long(legs[earlier]) })
-        and named.sector.origin == leg.flight.origin
-        and named.sector.destination == leg.flight.destination
+        and named.origin == leg.flight.origin
+        and named.destination == leg.flight.destination
     }
   }
 
   for leg in legs {
-    if leg.is_too_long() { fail TooLong { sector: leg.flight.sector() } }
+    if leg.is_too_long() { return leg.flight.sector() }
   }
+
+  none
 }

@@ -96,32 +96,6 @@ test "flights have to be in order" {
     == :leaves_before_arriving(sector("DCA", "MIA"), after("BOS", "DCA", 32m))
 }
 
-// The first flight leaves on New Year's Day, and may be the trip's second. The next may follow a
-// gap.
-test "-1 is suggested just for a flight with no day mark, if the next is dated the day before" {
-  opening = each("", "SYD QF 20DEC27+1 ")
-  (origin, stop, onward, times) = each(
-    ("AKL", "HNL", "HNL", " 1000-1945"),
-    ("HND", "HNL", "SFO", " 2100-0900"),
-    ("JFK", "LHR", "LHR", " 0900-2100"),
-    ("JFK", "BOS", "BOS", " 0800-0900"),
-  )
-  (written_times, mark) = (each("", times), each("", "+0", "-0", "+1"))
-  date = each("30DEC27", "31DEC27", "31DEC28", "01JAN28")
-  text =
-    "{opening}{origin} AA 01JAN28{written_times}{mark} {stop}//{onward} AA {date} 0030-2330 MIA"
-  message = conflict_in(text)?.message() else ""
-  if date == "31DEC27" {
-    expect message.starts_with("{onward}-MIA leaves before the previous flight lands")
-  }
-
-  if date == "31DEC27" and mark == "" {
-    expect message.ends_with(": if {origin}-{stop} lands the day before it leaves, add -1")
-  } else {
-    expect not message.contains("add -1")
-  }
-}
-
 // New York is 3,461 miles from London, and five hours behind it.
 test "a flight takes a minute for every 12 miles, rounded down" {
   arrival = each("1500", "1501", "1947")
@@ -164,7 +138,7 @@ test "a repeated time isn't any of the moments between its two" {
   expect conflict_in("{start} AA 07NOV27 0120-0500 MIA") is none
 }
 
-fn check_times_in(text: Str) { check_flight_times(legs_of(text)) }
+fn too_long_in(text: Str) -> Sector? { first_too_long(legs_of(text)) }
 
 // New York is 190 miles from Boston, so the limit is 7h 31m. The clocks there go back on the 7th.
 test "a flight is too long only from its latest takeoff to its earliest landing" {
@@ -174,15 +148,13 @@ test "a flight is too long only from its latest takeoff to its earliest landing"
     ("07NOV27 0130-0901", "07NOV27 0130-0902"),
     ("06NOV27 1759-0130+1", "06NOV27 1758-0130+1"),
   )
-  check_times_in("JFK AA {longest} BOS")
-  expect check_times_in("JFK AA {too_long} BOS") fails TooLong {
-    sector: Sector { origin: "JFK", destination: "BOS" },
-  }
+  expect too_long_in("JFK AA {longest} BOS") is none
+  expect too_long_in("JFK AA {too_long} BOS") == sector("JFK", "BOS")
 }
 
 test "a flight that lacks its -1 is too long if it has times" {
-  check_times_in("AKL QF 02MAR27 {each("", "1000-1945-1")} HNL")
-  expect check_times_in("AKL QF 02MAR27 1000-1945 HNL") fails TooLong { .. }
+  expect too_long_in("AKL QF 02MAR27 {each("", "1000-1945-1")} HNL") is none
+  expect too_long_in("AKL QF 02MAR27 1000-1945 HNL") == sector("AKL", "HNL")
 }
 
 test "an airport or a date that isn't known is refused" {

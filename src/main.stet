@@ -10,6 +10,7 @@ import ./reading_meanings {
   may_be_valid, may_break,
 }
 import ./readings
+import ./refusals
 import ./report
 import ./routing
 import ./rules
@@ -51,14 +52,7 @@ fn read_routing(words: [Text], world: airports.Airports) -> List<routing.Flight>
     words.join(" ")
   }
 
-  routing.parse(text.trim_prefix("\u{feff}")) catch e {
-    // This may be a whole trip to nowhere, whose refusal has to name its city.
-    if e is :flight_to_itself(airport) and world.city_of(airport) is some(city) {
-      fail BadInput { message: "{e.message()}: it never leaves {city.name}" }
-    }
-
-    fail BadInput { message: e.message() }
-  }
+  refusals.read_flights(text.trim_prefix("\u{feff}"), world)
 }
 
 data Outcome { lines: List<report.Line>, exit_code: u8 }
@@ -98,7 +92,7 @@ fn judge(flights: [routing.Flight], world: airports.Airports, award: rules.Rules
   require not flights.is_empty()
   claim succeeds
     == (legs.of(flights, world) returns flown
-      and not legs.are_all_in(flown[0].origin.name, flights, world)
+      and not refusals.are_all_in(flown[0].origin.name, flights, world)
       and (every leg in flown { not legs.must_take_too_long(leg) })
       and Trip(flown, 1h * award.max_connection_hours).stops.count(stop => stop.kind == :unsettled)
         <= 10)
@@ -109,16 +103,8 @@ fn judge(flights: [routing.Flight], world: airports.Airports, award: rules.Rules
         == report.Line { label: :routing, value: routing.format(route.standard_flights()) }
   }
 
-  // A trip to nowhere may be impossible as well, and then the agent is told both.
-  nowhere = legs.only_city(flights, world).map(city => "the trip never leaves {city}")
-  flown = legs.of(flights, world) catch e {
-    fail BadInput { message: nowhere.map(first => "{first}, and {e.message()}") else e.message() }
-  }
-
-  if nowhere is some(message) { fail BadInput { message } }
-  legs.check_flight_times(flown) catch e { fail BadInput { message: e.message() } }
-  route = Trip(flown, award.max_connection())
-  findings = readings.check_all(award, route) catch e { fail BadInput { message: e.message() } }
+  route = refusals.accept(flights, world, award.max_connection())
+  findings = readings.check_all(award, route)
   Outcome {
     lines: report.lines(route, findings, award.program),
     exit_code: exit_code_for(findings.verdict),
@@ -169,6 +155,7 @@ fn main() -> u8 {
   run(options) catch e {
     match e {
       BadInput(problem) => report_error(2, problem.message)
+      refusals.Refusal(reason) => report_error(2, reason.message())
       io.Error(problem) => report_error(3, "the report is incomplete: {problem}")
     }
   }

@@ -8,14 +8,8 @@ import ./reading_meanings as meanings { is_reading_of }
 import ./rules { Rules }
 import ./trip { Trip, are_unsettled_stops }
 
-const max_unsettled = 10
-
-pub data TooManyUnsettled { count: Int }
-
-pub fn TooManyUnsettled.message(self) -> Text {
-  "{@count} stops are unsettled, and the limit is {max_unsettled}: "
-    + "give the landing dates or the times of the flights beside them, as in 01MAR27+1 or 1830-0630+1"
-}
+// Each unsettled stop doubles the number of readings, so a routing with more is refused.
+pub const max_unsettled = 10
 
 // Where a reading turns, and what kind of trip that makes it.
 pub data Outline { turnaround: Size?, kind: journey.Kind }
@@ -217,16 +211,12 @@ fn survey(award: Rules, route: Trip, unsettled: [Size]) -> Survey {
 }
 
 pub fn check_all(award: Rules, route: Trip) -> Findings {
-  claim fails == (route.stops.count(stop => stop.kind == :unsettled) > 10)
-  claim if succeeds { meanings.are_findings_for(result, award, route) }
-  claim if succeeds {
-    not result.outlines.is_empty()
-      and every breach in result.broken { not breach.reasons.is_empty() }
-  }
+  proved require route.stops.count(stop => stop.kind == :unsettled) <= max_unsettled
+  claim meanings.are_findings_for(result, award, route)
+  claim not result.outlines.is_empty()
+    and every breach in result.broken { not breach.reasons.is_empty() }
 
   unsettled = route.unsettled_stops()
-  if unsettled.size > max_unsettled { fail TooManyUnsettled { count: unsettled.size } }
-
   Survey { first, readings, assumed } = survey(award, route, unsettled)
   outlines = outlines_of(readings)
   stopovers = certain_stopovers(first.found, outlines)

@@ -76,10 +76,8 @@ test "all 10 stops may need a condition" {
   expect conditions.all(condition => not condition.is_stay)
 }
 
-test "10 unsettled stops are checked, and more are refused" {
+test "10 unsettled stops are checked" {
   expect findings_for(samples.daily_shuttle(10)).verdict == :valid
-  expect findings_for(samples.daily_shuttle(11)) fails TooManyUnsettled { count: 11 }
-  expect findings_for(samples.daily_shuttle(25)) fails TooManyUnsettled { count: 25 }
 }
 
 // Which readings of four unsettled stops break a rule. Any pattern may be drawn, even one that no

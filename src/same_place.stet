@@ -4,6 +4,7 @@ import ./airports { Airports }
 import ./journey { classify }
 import ./journey_meanings { days_around, is_turnaround, may_turn, miles_by_way_of, stays_away }
 import ./legs { Leg }
+import ./refusals { are_all_in }
 import ./routing { Flight }
 import ./trip { Stop, Trip }
 
@@ -60,7 +61,7 @@ pub proof fn another_airport_is_not_refused(
   require not typed.is_empty() and fly_between_same_cities(typed, swapped, world)
   claim if legs.of(typed, world) returns _ and legs.of(swapped, world) fails _ { false }
   claim every city: Text {
-    legs.are_all_in(city, typed, world) == legs.are_all_in(city, swapped, world)
+    are_all_in(city, typed, world) == are_all_in(city, swapped, world)
   }
 
   claim if legs.of(typed, world) returns flown
