@@ -3,8 +3,8 @@
 import ./airports { Airports }
 import ./journey { classify }
 import ./journey_meanings { days_around, may_turn, miles_by_way_of, stays_away }
-import ./legs
 import ./routing { Flight }
+import ./timetable
 import ./trip { Trip }
 
 // The two routings have the same airports and dates. Their times and day marks are free to differ.
@@ -31,11 +31,11 @@ pub proof fn times_never_move_the_turnaround(
   other_stays: [Size],
 ) {
   require not typed.is_empty() and fly_on_same_dates(typed, timed)
-  claim if legs.of(typed, world) returns flown
+  claim if timetable.legs_for(typed, world) returns flown
       and Trip(flown, max_connection) returns route
       and route.reading(stays) returns reading
       and classify(reading) returns found
-      and legs.of(timed, world) returns other_flown
+      and timetable.legs_for(timed, world) returns other_flown
       and Trip(other_flown, max_connection) returns other_route
       and other_route.reading(other_stays) returns other_reading
       and classify(other_reading) returns other_found
@@ -43,10 +43,10 @@ pub proof fn times_never_move_the_turnaround(
     found.turnaround == other_found.turnaround
   }
 
-  if legs.of(typed, world) returns flown
+  if timetable.legs_for(typed, world) returns flown
       and Trip(flown, max_connection) returns route
       and route.reading(stays) returns reading
-      and legs.of(timed, world) returns other_flown
+      and timetable.legs_for(timed, world) returns other_flown
       and Trip(other_flown, max_connection) returns other_route
       and other_route.reading(other_stays) returns other_reading
       and have_same_stays(reading, other_reading) {

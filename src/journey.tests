@@ -1,5 +1,5 @@
-import ./legs
 import ./samples { routing_for, trip_of }
+import ./timetable
 
 // Returns the kind of trip, its turnaround and its stopovers.
 fn outline(path: Str) -> Text {
@@ -124,7 +124,7 @@ fn path_of(visits: [Visit], swaps: Bool) -> Text {
 // Returns none if there are too many connections for one date.
 fn journey_of(path: Str) -> Journey? {
   // A long trip reaches the day when the clocks go back, which has 25 hours.
-  route = trip_of(routing_for(path), 25h) catch legs.LegError.impossible(_) { return none }
+  route = trip_of(routing_for(path), 25h) catch timetable.Conflict(_) { return none }
   classify(route)
 }
 

@@ -2,7 +2,7 @@
 import time
 import zone
 import ./airports { Airports, City, miles_between }
-import ./routing { Flight, Sector }
+import ./routing { Flight }
 
 // When something may happen. With no time given, that's a span, which is empty if it ends before it
 // begins. With a time, it's one moment, or either of two if the clocks repeat that time.
@@ -32,37 +32,21 @@ pub data Leg { flight: Flight, origin: City, destination: City, departure: Windo
 const fastest_miles_per_minute = 12
 const slowest_miles_per_minute = 6
 const longest_short_flight_miles = 1500
-const allowed_overrun = 6h  // How far past its greatest time a flight may be written to land.
 
-fn least_gap_time(from: City, to: City) -> Duration {
+pub fn least_gap_time(from: City, to: City) -> Duration {
   1m * (miles_between(from, to) / fastest_miles_per_minute)
 }
 
-fn least_flight_time(from: City, to: City) -> Duration { max(1m, least_gap_time(from, to)) }
+pub fn least_flight_time(from: City, to: City) -> Duration { max(1m, least_gap_time(from, to)) }
 
-fn greatest_flight_time(from: City, to: City) -> Duration {
+pub fn greatest_flight_time(from: City, to: City) -> Duration {
   1h + 1m * (miles_between(from, to) / slowest_miles_per_minute)
 }
-
-// What may explain why a flight leaves before this one lands.
-pub data PreviousFlight {
-  sector: Sector,
-  least_time: Duration?,      // This is given only if it's what set the landing.
-  may_land_day_before: Bool,  // Whether the dates suggest that it needs a -1.
-}
-
-// Why no timetable fits. `least` is the least time that the flight or the gap takes.
-pub type Conflict =
-  | lands_before_leaving(Sector)
-  | leaves_before_arriving(Sector, PreviousFlight)
-  | flight_too_quick(Sector, least: Duration)
-  | gap_too_quick(from: Text, to: Text, least: Duration)
 
 pub type LegError =
   | unknown_airport(Text)
   | no_such_time(airport: Text, date: time.Date)
   | past_the_calendar
-  | impossible(Conflict)
 
 fn days_later(date: time.Date, days: Int) -> time.Date {
   date.plus_days(days) else fail LegError.past_the_calendar
@@ -188,160 +172,14 @@ fn locate(flight: Flight, world: Airports) -> Leg {
   Leg { flight, origin, destination, departure, arrival }
 }
 
-// When a flight really leaves and lands.
-pub data Passage { takeoff: Moment, landing: Moment }
-
-pub spec fn is_time_to_travel(length: Duration, from: City, to: City) -> Bool {
-  length >= 1m * (miles_between(from, to) / 12)
-}
-
-pub spec fn is_time_to_fly(length: Duration, from: City, to: City) -> Bool {
-  length >= 1m and is_time_to_travel(length, from, to)
-}
-
-// Each flight keeps to its dates and times, and waits for the last one. No flight or gap is quicker
-// than its miles allow.
-pub spec fn is_timetable(passages: [Passage], legs: [Leg]) -> Bool {
-  passages.size == legs.size and every at, passage in passages {
-    legs[at].departure.includes(passage.takeoff)
-      and legs[at].arrival.includes(passage.landing)
-      and is_time_to_fly(passage.landing - passage.takeoff, legs[at].origin, legs[at].destination)
-      and (at == 0
-        or is_time_to_travel(
-          passage.takeoff - passages[at - 1].landing,
-          legs[at - 1].destination,
-          legs[at].origin,
-        ))
-  }
-}
-
-pub spec fn can_be_flown(legs: [Leg]) -> Bool {
-  any passages: List<Passage> { is_timetable(passages, legs) }
-}
-
-// A flight that crosses the date line can land the day before it leaves. That's suspected if it has
-// no day mark, and the next flight is dated the day before.
-fn may_land_day_before(flight: Flight, next: Flight) -> Bool {
-  flight.schedule.day_shift is none and flight.schedule.date.plus_days(-1) == next.schedule.date
-}
-
-// Fails unless a traveler who lands from `before` at `landing` can be there in time for `leg`.
-// Returns when they can be. `least_time` is that of `before`, if it's what set that landing.
-fn ready_after(before: Leg, landing: Moment, least_time: Duration?, leg: Leg) -> Moment {
-  if not leg.departure.reaches(landing) {
-    fail LegError.impossible(:leaves_before_arriving(leg.flight.sector(), PreviousFlight {
-      sector: before.flight.sector(),
-      least_time,
-      may_land_day_before: may_land_day_before(before.flight, leg.flight),
-    }))
-  }
-
-  least = least_gap_time(before.destination, leg.origin)
-  if not leg.departure.reaches(landing, least) {
-    fail LegError.impossible(:gap_too_quick(before.flight.destination, leg.flight.origin, least))
-  }
-
-  landing + least
-}
-
-// Comparing neighbors isn't enough, since a flight with no times may fit either of two that don't
-// fit each other. So this follows the earliest moment at which the traveler can be ready.
-fn check_order(legs: [Leg]) {
-  claim succeeds == can_be_flown(legs)
-  claim succeeds or fails LegError.impossible(_)
-
-  // The proof keeps the timetable that lands soonest. If that can't go on, then none can.
-  spec var soonest = List<Passage>()
-  prove is_timetable(soonest, legs[..0])
-  var ready = (legs.first() else return).departure.earliest
-  var least_time: Duration? = none
-  for at, leg in legs {
-    invariant is_timetable(soonest, legs[..at])
-    invariant ready == if at == 0 { legs[0].departure.earliest } else { soonest[at - 1].landing }
-    invariant every other: List<Passage> {
-      if is_timetable(other, legs) and at > 0 { ready <= other[at - 1].landing }
-    }
-
-    if at > 0 { ready = ready_after(legs[at - 1], ready, least_time, leg) }
-    if leg.arrival.latest < leg.departure.earliest {
-      fail LegError.impossible(:lands_before_leaving(leg.flight.sector()))
-    }
-
-    takeoff = leg.departure.first_from(ready)
-    least = least_flight_time(leg.origin, leg.destination)
-    if not leg.arrival.reaches(takeoff, least) {
-      fail LegError.impossible(:flight_too_quick(leg.flight.sector(), least))
-    }
-
-    ready = leg.arrival.first_from(takeoff + least)
-    least_time = if ready - takeoff == least { least } else { none }
-    spec soonest = soonest + [Passage { takeoff, landing: ready }]
-  }
-}
-
-// Returns a leg for each flight, if they can be flown in that order.
-pub fn of(flights: [Flight], world: Airports) -> List<Leg> {
-  claim if succeeds {
-    are_legs_for(result, flights, world) and can_be_flown(result)
-  }
-
-  // If its airports, dates and times all exist, a routing is refused just when it can't be flown.
+// Returns a leg for each flight. It's for timetable.stet to say whether they can be flown.
+pub fn place(flights: [Flight], world: Airports) -> List<Leg> {
+  claim if succeeds { are_legs_for(result, flights, world) }
   claim every located: List<Leg> {
-    if are_legs_for(located, flights, world) {
-      (fails LegError.impossible(_)) == not can_be_flown(located)
-        and succeeds == can_be_flown(located)
-    }
-  }
-
-  claim if fails LegError.impossible(_) {
-    any located: List<Leg> { are_legs_for(located, flights, world) }
+    if are_legs_for(located, flights, world) { succeeds and identical(result, located) }
   }
 
   var legs = List<Leg>()
   for flight in flights { legs.push(locate(flight, world)) }
-
-  prove every located: List<Leg> {
-    if are_legs_for(located, flights, world) { identical(located, legs) }
-  }
-
-  check_order(legs)
   legs
-}
-
-// Whenever the flight leaves and lands, within its own dates and times, it takes over six hours
-// more than its greatest time.
-pub spec fn must_take_too_long(leg: Leg) -> Bool {
-  greatest = 1h + 1m * (miles_between(leg.origin, leg.destination) / 6)
-  every takeoff: Moment, landing: Moment {
-    if leg.departure.includes(takeoff) and leg.arrival.includes(landing) {
-      landing - takeoff > greatest + 6h
-    }
-  }
-}
-
-fn Leg.is_too_long(self) -> Bool {
-  claim if @arrival.earliest <= @arrival.latest { result == must_take_too_long(self) }
-
-  @arrival.earliest - @departure.latest
-    > greatest_flight_time(@origin, @destination) + allowed_overrun
-}
-
-// Returns the first flight that's too long. The flights beside it play no part.
-pub fn first_too_long(legs: [Leg]) -> Sector? {
-  proved require can_be_flown(legs)
-  claim (result is not none) == any leg in legs { must_take_too_long(leg) }
-  claim if result is some(named) {
-    any at, leg in legs {
-      must_take_too_long(leg)
-        and (every earlier in 0..at { not must_take_too_long(legs[earlier]) })
-        and named.origin == leg.flight.origin
-        and named.destination == leg.flight.destination
-    }
-  }
-
-  for leg in legs {
-    if leg.is_too_long() { return leg.flight.sector() }
-  }
-
-  none
 }

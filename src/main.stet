@@ -4,7 +4,7 @@ import io
 import system
 import ./airports
 import ./breaches
-import ./legs
+import ./overruns
 import ./reading_meanings {
   always_breaks, are_certain_stopovers, are_outlines_of, is_always_valid, is_verdict_on,
   may_be_valid, may_break,
@@ -14,6 +14,7 @@ import ./refusals
 import ./report
 import ./routing
 import ./rules
+import ./timetable
 import ./trip { Trip }
 
 // Checks a flight routing against a mileage program's award rules.
@@ -91,13 +92,13 @@ fn exit_code_for(verdict: readings.Verdict) -> u8 {
 fn judge(flights: [routing.Flight], world: airports.Airports, award: rules.Rules) -> Outcome {
   require not flights.is_empty()
   claim succeeds
-    == (legs.of(flights, world) returns flown
+    == (timetable.legs_for(flights, world) returns flown
       and not refusals.are_all_in(flown[0].origin.name, flights, world)
-      and (every leg in flown { not legs.must_take_too_long(leg) })
+      and (every leg in flown { not overruns.must_take_too_long(leg) })
       and Trip(flown, 1h * award.max_connection_hours).stops.count(stop => stop.kind == :unsettled)
         <= 10)
   claim if succeeds {
-    route = Trip(legs.of(flights, world), 1h * award.max_connection_hours)
+    route = Trip(timetable.legs_for(flights, world), 1h * award.max_connection_hours)
     is_outcome_for(result, award, route, readings.check_all(award, route))
       and result.lines[0]
         == report.Line { label: :routing, value: routing.format(route.standard_flights()) }

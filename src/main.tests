@@ -1019,7 +1019,7 @@ test "any standard routing gives the same report, without the flags" (drawn: Lis
   var hops = List<Hop>()
   for hop in drawn {
     flights = routing.parse(jotted(hops + [hop])) catch _ { continue }
-    flown = legs.of(flights, world) catch _ { continue }
+    flown = timetable.legs_for(flights, world) catch _ { continue }
     if Trip(flown, award.max_connection()).unsettled_stops().size > 3 { continue }
     first = judge(flights, world, award) catch _ { continue }
     hops.push(hop)

@@ -3,8 +3,10 @@
 import time
 import zone
 import ./airports { Airports, miles_between }
-import ./legs { Passage, is_time_to_fly, is_time_to_travel }
+import ./legs
+import ./overruns
 import ./routing { Flight }
+import ./timetable { Passage, is_time_to_fly, is_time_to_travel }
 import ./trip { Trip }
 
 // At that moment, the clocks show that date, and that time if there is one.
@@ -51,22 +53,24 @@ spec fn is_real_trip(passages: [Passage], flights: [Flight], world: Airports) ->
 
 pub proof fn real_trip_is_not_impossible(passages: [Passage], flights: [Flight], world: Airports) {
   require is_real_trip(passages, flights, world)
-  claim if legs.of(flights, world) fails legs.LegError.impossible(_) { false }
-  claim if legs.of(flights, world) returns flown { legs.is_timetable(passages, flown) }
+  claim if timetable.legs_for(flights, world) fails timetable.Conflict(_) { false }
+  claim if timetable.legs_for(flights, world) returns flown {
+    timetable.is_timetable(passages, flown)
+  }
 
   prove every located: List<legs.Leg> {
-    if legs.are_legs_for(located, flights, world) { legs.is_timetable(passages, located) }
+    if legs.are_legs_for(located, flights, world) { timetable.is_timetable(passages, located) }
   }
 }
 
 // A flight that's really no more than six hours over its greatest time is never blamed for a slip.
 pub proof fn real_flight_is_not_too_long(passages: [Passage], flights: [Flight], world: Airports) {
   require is_real_trip(passages, flights, world)
-  claim if legs.of(flights, world) returns flown {
+  claim if timetable.legs_for(flights, world) returns flown {
     every at, leg in flown {
       length = passages[at].landing - passages[at].takeoff
       if length <= 7h + 1m * (miles_between(leg.origin, leg.destination) / 6) {
-        not legs.must_take_too_long(leg)
+        not overruns.must_take_too_long(leg)
       }
     }
   }
@@ -83,7 +87,8 @@ pub proof fn real_stops_are_told_truly(
   max_connection: Duration,
 ) {
   require not flights.is_empty() and is_real_trip(passages, flights, world)
-  claim if legs.of(flights, world) returns flown and Trip(flown, max_connection) returns route {
+  claim if timetable.legs_for(flights, world) returns flown
+      and Trip(flown, max_connection) returns route {
     every at, stop in route.stops {
       length = passages[at + 1].takeoff - passages[at].landing
       stop.length.shortest <= length <= stop.length.longest

@@ -1,8 +1,10 @@
 // Decides whether a routing is refused, and words the refusal.
 import ./airports { Airports }
-import ./legs { Conflict, Leg, LegError, PreviousFlight }
+import ./legs { Leg, LegError }
+import ./overruns
 import ./readings { max_unsettled }
 import ./routing { Flight, Sector, SyntaxError }
+import ./timetable { Conflict, PreviousFlight }
 import ./trip { Trip }
 
 // A routing with several faults is refused for the first that's listed here. `read_flights` finds
@@ -10,7 +12,8 @@ import ./trip { Trip }
 pub type Refusal =
   | unreadable(SyntaxError, never_leaves: Text?)
   | goes_nowhere(city: Text, also: Refusal?)
-  | unflyable(LegError)
+  | unplaced(LegError)
+  | impossible(Conflict)
   | too_long(Sector)
   | too_many_unsettled(count: Int)
 
@@ -24,17 +27,17 @@ pub fn read_flights(text: Str, world: Airports) -> List<Flight> {
 pub fn accept(flights: [Flight], world: Airports, max_connection: Duration) -> Trip {
   require not flights.is_empty()
   claim succeeds
-    == (legs.of(flights, world) returns flown
+    == (timetable.legs_for(flights, world) returns flown
       and not are_all_in(flown[0].origin.name, flights, world)
-      and (every leg in flown { not legs.must_take_too_long(leg) })
+      and (every leg in flown { not overruns.must_take_too_long(leg) })
       and Trip(flown, max_connection).stops.count(stop => stop.kind == :unsettled) <= 10)
   claim if succeeds {
-    identical(result, Trip(legs.of(flights, world), max_connection))
+    identical(result, Trip(timetable.legs_for(flights, world), max_connection))
   }
 
   check_goes_somewhere(flights, world)
   flown = flyable_legs(flights, world)
-  if legs.first_too_long(flown) is some(sector) { fail Refusal.too_long(sector) }
+  if overruns.first_too_long(flown) is some(sector) { fail Refusal.too_long(sector) }
   route = Trip(flown, max_connection)
   unsettled = route.unsettled_stops().size
   if unsettled > max_unsettled { fail Refusal.too_many_unsettled(unsettled) }
@@ -42,7 +45,12 @@ pub fn accept(flights: [Flight], world: Airports, max_connection: Duration) -> T
 }
 
 fn flyable_legs(flights: [Flight], world: Airports) -> List<Leg> {
-  legs.of(flights, world) catch e { fail Refusal.unflyable(e) }
+  timetable.legs_for(flights, world) catch e {
+    match e {
+      LegError(error) => fail Refusal.unplaced(error)
+      Conflict(conflict) => fail Refusal.impossible(conflict)
+    }
+  }
 }
 
 pub spec fn are_all_in(city: Str, flights: [Flight], world: Airports) -> Bool {
@@ -87,7 +95,8 @@ pub fn Refusal.message(self) -> Text {
     :unreadable(error, some(city)) => "{error.message()}: it never leaves {city}"
     :goes_nowhere(city, none) => "the trip never leaves {city}"
     :goes_nowhere(city, some(also)) => "the trip never leaves {city}, and {also.message()}"
-    :unflyable(error) => describe_leg_error(error)
+    :unplaced(error) => describe_leg_error(error)
+    :impossible(conflict) => describe_conflict(conflict)
     :too_long(sector) => "{sector} takes too long: check its times and its day mark"
     :too_many_unsettled(count) => "{count} stops are unsettled, and the limit is {max_unsettled}: "
       + "give the landing dates or the times of the flights beside them, as in 01MAR27+1 or 1830-0630+1"
@@ -100,7 +109,6 @@ fn describe_leg_error(error: LegError) -> Text {
     :no_such_time(airport, date) =>
       "the clocks at {airport} skip that time on {routing.format_date(date)}"
     :past_the_calendar => "a date is too close to the end of the calendar"
-    :impossible(conflict) => describe_conflict(conflict)
   }
 }
 

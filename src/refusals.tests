@@ -13,9 +13,7 @@ test "10 unsettled stops are accepted, and more are refused" {
 
 // Returns no words if a timetable fits the routing.
 fn why_impossible(text: Str) -> Text {
-  _ = legs.of(routing.parse(text), samples.world()) catch LegError.impossible(conflict) {
-    return describe_conflict(conflict)
-  }
+  _ = samples.legs_of(text) catch Conflict(conflict) { return describe_conflict(conflict) }
 
   ""
 }

@@ -4,8 +4,10 @@ import ./airports { Airports }
 import ./journey { classify }
 import ./journey_meanings { days_around, is_turnaround, may_turn, miles_by_way_of, stays_away }
 import ./legs { Leg }
+import ./overruns
 import ./refusals { are_all_in }
 import ./routing { Flight }
+import ./timetable
 import ./trip { Stop, Trip }
 
 // The two routings have the same dates and times. Their airports may differ, but not their cities.
@@ -27,11 +29,11 @@ pub proof fn another_airport_changes_nothing(
   stays: [Size],
 ) {
   require not typed.is_empty() and fly_between_same_cities(typed, swapped, world)
-  claim if legs.of(typed, world) returns flown
+  claim if timetable.legs_for(typed, world) returns flown
       and Trip(flown, max_connection) returns route
       and route.reading(stays) returns reading
       and classify(reading) returns found
-      and legs.of(swapped, world) returns other_flown
+      and timetable.legs_for(swapped, world) returns other_flown
       and Trip(other_flown, max_connection) returns other_route
       and other_route.reading(stays) returns other_reading
       and classify(other_reading) returns other_found {
@@ -39,9 +41,9 @@ pub proof fn another_airport_changes_nothing(
   }
 
   legs_are_alike(typed, swapped, world)
-  if legs.of(typed, world) returns flown
+  if timetable.legs_for(typed, world) returns flown
       and Trip(flown, max_connection) returns route
-      and legs.of(swapped, world) returns other_flown
+      and timetable.legs_for(swapped, world) returns other_flown
       and Trip(other_flown, max_connection) returns other_route
       and route.reading(stays) returns reading
       and other_route.reading(stays) returns other_reading {
@@ -59,21 +61,26 @@ pub proof fn another_airport_is_not_refused(
   max_connection: Duration,
 ) {
   require not typed.is_empty() and fly_between_same_cities(typed, swapped, world)
-  claim if legs.of(typed, world) returns _ and legs.of(swapped, world) fails _ { false }
+  claim if timetable.legs_for(typed, world) returns _
+      and timetable.legs_for(swapped, world) fails _ {
+    false
+  }
+
   claim every city: Text {
     are_all_in(city, typed, world) == are_all_in(city, swapped, world)
   }
 
-  claim if legs.of(typed, world) returns flown
+  claim if timetable.legs_for(typed, world) returns flown
       and Trip(flown, max_connection) returns route
-      and legs.of(swapped, world) returns other_flown
+      and timetable.legs_for(swapped, world) returns other_flown
       and Trip(other_flown, max_connection) returns other_route {
     route.stops.map(stop => stop.kind) == other_route.stops.map(stop => stop.kind)
   }
 
-  claim if legs.of(typed, world) returns flown and legs.of(swapped, world) returns other_flown {
+  claim if timetable.legs_for(typed, world) returns flown
+      and timetable.legs_for(swapped, world) returns other_flown {
     every at, leg in flown {
-      legs.must_take_too_long(leg) == legs.must_take_too_long(other_flown[at])
+      overruns.must_take_too_long(leg) == overruns.must_take_too_long(other_flown[at])
     }
   }
 
@@ -87,21 +94,26 @@ spec fn are_legs_alike(one: [Leg], other: [Leg]) -> Bool {
 
 proof fn legs_are_alike(typed: [Flight], swapped: [Flight], world: Airports) {
   require fly_between_same_cities(typed, swapped, world)
-  claim if legs.of(typed, world) returns _ and legs.of(swapped, world) fails _ { false }
-  claim if legs.of(typed, world) returns flown and legs.of(swapped, world) returns other_flown {
+  claim if timetable.legs_for(typed, world) returns _
+      and timetable.legs_for(swapped, world) fails _ {
+    false
+  }
+
+  claim if timetable.legs_for(typed, world) returns flown
+      and timetable.legs_for(swapped, world) returns other_flown {
     are_legs_alike(flown, other_flown)
   }
 
-  if legs.of(typed, world) returns flown {
+  if timetable.legs_for(typed, world) returns flown {
     // The same legs under the other airports' names fit any timetable that these do.
     moved = range_list(0, flown.size).map(at => Leg { ..flown[at], flight: swapped[at] })
     prove are_legs_alike(flown, moved)
     prove legs.are_legs_for(moved, swapped, world)
-    prove every passages: List<legs.Passage> {
-      if legs.is_timetable(passages, flown) { legs.is_timetable(passages, moved) }
+    prove every passages: List<timetable.Passage> {
+      if timetable.is_timetable(passages, flown) { timetable.is_timetable(passages, moved) }
     }
 
-    prove legs.can_be_flown(moved)
+    prove timetable.can_be_flown(moved)
   }
 }
 

@@ -1,17 +1,22 @@
 // What the tests share.
 import time
 import ./airports
-import ./legs
-import ./routing
+import ./legs { Leg }
+import ./routing { Sector }
+import ./timetable
 import ./trip { Trip }
 
 pub const airports_file: [u8] = embed "../examples/airports.csv"
 
 pub fn world() -> airports.Airports { airports.parse(airports_file.utf8_lossy()) }
 
+pub fn legs_of(text: Str) -> List<Leg> { timetable.legs_for(routing.parse(text), world()) }
+
 pub fn trip_of(text: Str, max_connection: Duration = 24h) -> Trip {
-  Trip(legs.of(routing.parse(text), world()), max_connection)
+  Trip(legs_of(text), max_connection)
 }
+
+pub fn sector(origin: Str, destination: Str) -> Sector { Sector { origin, destination } }
 
 // Writes out a path such as "JFK xLHR CDG//FCO JFK" as a routing. Each x is a stop within one date,
 // and any other stop is four days. The dates fit only if there's time to reach each x on that date.

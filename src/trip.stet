@@ -4,6 +4,7 @@ import ./airports { City }
 import ./legs { Leg, Window }
 import ./reading_meanings { is_reading_of }
 import ./routing
+import ./timetable
 
 // How long a stop lasts. The two differ if a flight beside it has no times.
 pub data Length { shortest: Duration, longest: Duration } where shortest <= longest
@@ -155,7 +156,7 @@ fn stop_between(before: Leg, after: Leg, max_connection: Duration) -> Stop {
 
 pub fn Trip.new(take flown: List<Leg>, max_connection: Duration) -> Trip {
   require not flown.is_empty()
-  proved require legs.can_be_flown(flown)
+  proved require timetable.can_be_flown(flown)
   claim identical(result.legs, old flown)
   claim every at, stop in result.stops {
     is_stop_between(stop, result.legs[at], result.legs[at + 1], max_connection)
