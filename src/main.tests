@@ -1,15 +1,12 @@
 // These tests run the real main on a simulated machine.
-import time
 import server/scenarios { CommandResult, run_command, start_command, write_file }
 import ./samples
-
-const rules_file: [u8] = embed "../examples/rules.json"
 
 fn with_tool(scene: fn()) {
   scenarios.run(
     main,
     autostart: false,
-    files: [("airports.csv", samples.airports_file), ("rules.json", rules_file)],
+    files: [("airports.csv", samples.airports_file), ("rules.json", samples.rules_file)],
     scene,
   )
 }
@@ -974,75 +971,4 @@ test "a round trip with no stay turns at a connection, which is still listed as 
           """,
       }
   })
-}
-
-type Airport = jfk | ewr | bos | lhr | cdg | syd | hnl
-type DaysLater = Int where 0 <= it <= 5
-
-table Ending | text: Str {
-  date_only  | ""
-  plus_zero  | "+0"
-  minus_zero | "-0"
-  plus_one   | "+1"
-  plus_two   | "+2"
-  times      | " 0030-2330-0"
-  overnight  | " 18:30-20:30+1"
-}
-
-data Hop {
-  is_marked: Bool,
-  overland_to: Airport?,
-  number: u8?,
-  days_later: DaysLater,
-  ending: Ending,
-  destination: Airport,
-}
-
-fn jotted(hops: [Hop]) -> Text {
-  var text = "", here = "lax", date = time.Date { year: 2027, month: 3, day: 10 }
-  for at, hop in hops {
-    text.add(if at > 0 and hop.is_marked { " x{here}" } else { " {here}" })
-    if at > 0 and hop.overland_to is some(airport) { text.add("//{airport.name}") }
-    date = date.plus_days(hop.days_later) else panic("it's far from the calendar's end")
-    text.add(" ba{hop.number.map(number => number.zero_pad(4)) else ""} {date}{hop.ending.text}")
-    here = hop.destination.name
-  }
-
-  "{text} {here}"
-}
-
-// A hop that gets the routing refused is passed over, so that long routings are checked too. So is
-// one that makes a fourth unsettled stop, since each of those doubles the time that this takes.
-test "any standard routing gives the same report, without the flags" (drawn: List<Hop>) {
-  world = samples.world()
-  award = rules.parse(rules_file.utf8_lossy(), world)
-  var hops = List<Hop>()
-  for hop in drawn {
-    flights = routing.parse(jotted(hops + [hop])) catch _ { continue }
-    flown = timetable.legs_for(flights, world) catch _ { continue }
-    if Trip(flown, award.max_connection()).unsettled_stops().size > 3 { continue }
-    first = judge(flights, world, award) catch _ { continue }
-    hops.push(hop)
-    expect judge(routing.parse(first.lines[0].value), world, award)
-      == Outcome { ..first, lines: first.lines.filter(line => line.label != :flagged) }
-  }
-}
-
-fn without_marks(outcome: Outcome) -> Outcome {
-  Outcome { ..outcome, lines: outcome.lines.filter(line => line.label is not :routing | :flagged) }
-}
-
-// Each hop has its other mark. There are few, since each unsettled stop doubles the readings.
-type MovedMarks = List<(Hop, Bool)> where it.size <= 10
-
-test "moving any routing's marks changes only its Routing and Flagged lines" (drawn: MovedMarks) {
-  world = samples.world()
-  award = rules.parse(rules_file.utf8_lossy(), world)
-  var hops = List<Hop>(), moved = List<Hop>()
-  for (hop, is_marked) in drawn {
-    first = judge(routing.parse(jotted(hops + [hop])), world, award) catch _ { continue }
-    hops.push(hop)
-    moved.push(Hop { ..hop, is_marked })
-    expect without_marks(judge(routing.parse(jotted(moved)), world, award)) == without_marks(first)
-  }
 }

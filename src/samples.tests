@@ -7,6 +7,7 @@ import ./timetable
 import ./trip { Trip }
 
 pub const airports_file: [u8] = embed "../examples/airports.csv"
+pub const rules_file: [u8] = embed "../examples/rules.json"
 
 pub fn world() -> airports.Airports { airports.parse(airports_file.utf8_lossy()) }
 
