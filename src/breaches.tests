@@ -2,10 +2,7 @@ import ./samples { routing_for, trip_of }
 
 // Returns the reasons that a path breaks a rules file's only rule.
 fn reasons(rule: Str, value: Str, path: Str) -> List<Text> {
-  award = rules.parse(
-    "\{\"program\": \"P\", \"max_connection_hours\": 24, \"{rule}\": {value}}",
-    samples.world(),
-  )
+  award = samples.award_with(["\"{rule}\": {value}"])
   route = trip_of(routing_for(path))
   broken = find(award, route, journey.classify(route))
   expect broken.all(breach => breach.rule.name == rule)

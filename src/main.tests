@@ -15,6 +15,12 @@ fn check(arguments: Str, input: [u8] = []) -> CommandResult {
   run_command("--airports airports.csv --rules rules.json {arguments}", input)
 }
 
+// Checks a routing against a program with just these rules, and connections of up to 24 hours.
+fn check_under(entries: [Str], text: Str) -> CommandResult {
+  write_file("rules.json", samples.rules_file_with(entries))
+  check(text)
+}
+
 fn refusal(message: Str) -> CommandResult {
   CommandResult { exit_code: 2, stderr: "award-route: {message}\n" }
 }
@@ -218,11 +224,8 @@ test "each refusal of a file names what's wrong" with scenarios {
     ("Oslo,OSL,EUROPE,UTC,0,0", `a zone is spelled both "Europe" and "EUROPE"`),
   )
   with_tool(() => {
-    write_file(
-      "rules.json",
-      `{"program": "P", "max_connection_hours": 4, "no_stopover_zones": ["Mars"]}`,
-    )
-    expect check("") == refusal(`rules.json: no airport is in the zone "Mars"`)
+    expect check_under([`"no_stopover_zones": ["Mars"]`], "")
+      == refusal(`rules.json: no airport is in the zone "Mars"`)
     write_file("airports.csv", samples.airports_file + row.bytes)
     expect check("") == refusal("airports.csv: {message}")
   })
@@ -231,9 +234,10 @@ test "each refusal of a file names what's wrong" with scenarios {
 test "a longitude that has lost its minus is refused, with its line" with scenarios {
   with_tool(() => {
     write_file("airports.csv", samples.airports_file.utf8_lossy().replace("-118.24", "118.24"))
-    expect check_under(`"max_one_way_stopovers": 0`, "JFK AA 01MAR27 LAX AA 10MAR SFO") == refusal(
-      "airports.csv: Los Angeles's longitude doesn't fit the time zone America/Los_Angeles, on line 7"
-    )
+    expect check_under([`"max_one_way_stopovers": 0`], "JFK AA 01MAR27 LAX AA 10MAR SFO")
+      == refusal(
+        "airports.csv: Los Angeles's longitude doesn't fit the time zone America/Los_Angeles, on line 7"
+      )
   })
 }
 
@@ -257,7 +261,7 @@ test "adding a flight's true times doesn't reverse a firm answer" with scenarios
   typed = "JFK BA 01MAR27{times} LHR BA 06MAR 0800-1000 xCDG AF 06MAR 1400-1420 LHR "
     + "BA 10MAR 1000-1300 xBOS AA 10MAR JFK"
   with_tool(() => {
-    expect check_under(`"max_segments_each_way": 3`, typed) == CommandResult {
+    expect check_under([`"max_segments_each_way": 3`], typed) == CommandResult {
       exit_code: 1,
       stdout: """
         Routing:     {typed}
@@ -280,7 +284,7 @@ test "of two stays with as many days, the earlier is the turnaround, even if it'
   typed = "JFK BA 01MAR27 1830-0630+1 LHR BA 06MAR 0800-1000 xCDG AF 06MAR 1400-1420 LHR "
     + "BA 11MAR 1000-1300 JFK"
   with_tool(() => {
-    expect check_under(`"max_segments_each_way": 3`, typed) == CommandResult {
+    expect check_under([`"max_segments_each_way": 3`], typed) == CommandResult {
       stdout: """
         Routing:     {typed}
         Journey:     round trip from New York to London
@@ -353,7 +357,7 @@ test "a flight that must take over six hours more than its greatest time is refu
     with scenarios {
   schedule = each("01MAR27 1830-0630+2", "01MAR27 1830-1607+1", "01MAR27+2")
   with_tool(() => {
-    expect check_under(`"max_stopovers": 0`, "JFK BA {schedule} xLHR BA 03MAR 0900-1200 FCO")
+    expect check_under([`"max_stopovers": 0`], "JFK BA {schedule} xLHR BA 03MAR 0900-1200 FCO")
       == refusal("JFK-LHR {too_long}")
   })
 }
@@ -361,7 +365,7 @@ test "a flight that must take over six hours more than its greatest time is refu
 test "a flight that takes just six hours more than its greatest time is checked" with scenarios {
   with_tool(() => {
     expect check_under(
-      `"max_stopovers": 0`,
+      [`"max_stopovers": 0`],
       "JFK BA 01MAR27 1830-1606+1 xLHR BA 03MAR 0900-1200 FCO",
     )
       == CommandResult {
@@ -440,20 +444,20 @@ test "a stay is measured from a long flight's latest landing" with scenarios {
 
 test "+0 says that a long flight lands on the date that it leaves" with scenarios {
   with_tool(() => {
-    write_file("rules.json", `{"program": "Example Miles", "max_connection_hours": 24}`)
-    expect check("JFK AA 01MAR27 BOS BA0212 03MAR27+0 LHR BA 05MAR27 JFK") == CommandResult {
-      stdout: """
-        Routing:     JFK AA 01MAR27 BOS BA212 03MAR+0 LHR BA 05MAR JFK
-        Journey:     round trip from New York to London
-        Turnaround:  LHR (at least 1d 1m)
-        Segments:    3 flown
-        Overland:    0
-        Stopovers:   1: BOS (at least 1d 1m)
-        Connections: 0
-        Result:      valid for Example Miles
+    expect check_under([], "JFK AA 01MAR27 BOS BA0212 03MAR27+0 LHR BA 05MAR27 JFK")
+      == CommandResult {
+        stdout: """
+          Routing:     JFK AA 01MAR27 BOS BA212 03MAR+0 LHR BA 05MAR JFK
+          Journey:     round trip from New York to London
+          Turnaround:  LHR (at least 1d 1m)
+          Segments:    3 flown
+          Overland:    0
+          Stopovers:   1: BOS (at least 1d 1m)
+          Connections: 0
+          Result:      valid for Example Miles
 
-        """,
-    }
+          """,
+      }
   })
 }
 
@@ -500,26 +504,15 @@ test "a flight within a city is a segment of a trip that goes somewhere" with sc
 
 test "a rule that's listed twice adds no line, but a second stop does" with scenarios {
   with_tool(() => {
-    write_file(
-      "rules.json",
-      """
-        \{
-          "program": "Example Miles",
-          "max_connection_hours": 24,
-          "no_stopover_zones": ["Hawaii", "Hawaii"],
-          "forbidden_transits": [
-            \{"between": ["North America", "Asia"], "via": ["Hawaii", "Hawaii"]},
-            \{"between": ["Asia", "North America"], "via": ["Hawaii"]}
-          ],
-          "blackouts": [
-            \{"from": "2027-03-01", "to": "2027-03-02"},
-            \{"from": "2027-03-01", "to": "2027-03-02"}
-          ]
-        }
-        """,
-    )
-    expect check(
-      "LAX AA 01MAR27 0800-1200 HNL JL 06MAR27 1200-1600+1 NRT JL 16MAR27 2000-0800 HNL AA 21MAR27 0800-1530 LAX"
+    expect check_under(
+      [
+        `"no_stopover_zones": ["Hawaii", "Hawaii"]`,
+        `"forbidden_transits": [{"between": ["North America", "Asia"], "via": ["Hawaii", "Hawaii"]}, `
+          + `{"between": ["Asia", "North America"], "via": ["Hawaii"]}]`,
+        `"blackouts": [{"from": "2027-03-01", "to": "2027-03-02"}, `
+          + `{"from": "2027-03-01", "to": "2027-03-02"}]`,
+      ],
+      "LAX AA 01MAR27 0800-1200 HNL JL 06MAR27 1200-1600+1 NRT JL 16MAR27 2000-0800 HNL AA 21MAR27 0800-1530 LAX",
     )
       == CommandResult {
         exit_code: 1,
@@ -543,19 +536,10 @@ test "a rule that's listed twice adds no line, but a second stop does" with scen
   })
 }
 
-// Checks a routing against a program with just these rules, and connections of up to 24 hours.
-fn check_under(limits: Str, text: Str) -> CommandResult {
-  write_file(
-    "rules.json",
-    "\{\"program\": \"Example Miles\", \"max_connection_hours\": 24, {limits}}",
-  )
-  check(text)
-}
-
 test "an unsettled stop that makes no difference leaves a trip valid" with scenarios {
   with_tool(() => {
     expect check_under(
-      `"max_stopovers": 1`,
+      [`"max_stopovers": 1`],
       "JFK BA 01MAR27 xLHR BA 02MAR27 FCO AZ 10MAR27 LHR BA 10MAR27 JFK",
     )
       == CommandResult {
@@ -579,7 +563,7 @@ test "an unsettled stop that makes no difference leaves a trip valid" with scena
 test "a broken rule's line says so if another reading lacks it" with scenarios {
   with_tool(() => {
     expect check_under(
-      `"max_stopovers": 1, "no_stopover_zones": ["Europe"], "carriers": ["IB", "AZ"]`,
+      [`"max_stopovers": 1`, `"no_stopover_zones": ["Europe"]`, `"carriers": ["IB", "AZ"]`],
       "JFK LH 01MAR27 xFRA LH 02MAR27 xMAD IB 06MAR27 FCO AZ 10MAR27 ATH",
     )
       == CommandResult {
@@ -609,7 +593,7 @@ test "a broken rule's line says so if another reading lacks it" with scenarios {
 test "a trip may fail in every reading, though no one rule does" with scenarios {
   with_tool(() => {
     expect check_under(
-      `"journeys": ["round_trip", "open_jaw"], "max_open_jaws": 0`,
+      [`"journeys": ["round_trip", "open_jaw"]`, `"max_open_jaws": 0`],
       "JFK BA 01MAR27 LHR BA 03MAR27 BOS",
     )
       == CommandResult {
@@ -635,7 +619,7 @@ test "a trip may fail in every reading, though no one rule does" with scenarios 
 test "a rule that's only at risk isn't counted as broken" with scenarios {
   with_tool(() => {
     expect check_under(
-      `"max_stopovers": 3, "no_stopover_zones": ["Hawaii"], "carriers": ["AA", "JL"]`,
+      [`"max_stopovers": 3`, `"no_stopover_zones": ["Hawaii"]`, `"carriers": ["AA", "JL"]`],
       "JFK AA 01MAR27 xLAX AA 02MAR27 xHNL JL 03MAR27 NRT JL 15MAR27 xLHR//LGW LH 16MAR27 JFK",
     )
       == CommandResult {
@@ -661,7 +645,7 @@ test "a rule that's only at risk isn't counted as broken" with scenarios {
 test "if either of two stops would do, the earlier is the condition" with scenarios {
   with_tool(() => {
     expect check_under(
-      `"max_stopovers": 1`,
+      [`"max_stopovers": 1`],
       "JFK BA 01MAR27 xLHR BA 02MAR27 FCO AZ 10MAR27 LHR BA 11MAR27 JFK",
     )
       == CommandResult {
@@ -687,7 +671,7 @@ test "if either of two stops would do, the earlier is the condition" with scenar
 test "a trip may be valid only if it stays" with scenarios {
   with_tool(() => {
     expect check_under(
-      `"journeys": ["round_trip", "open_jaw"]`,
+      [`"journeys": ["round_trip", "open_jaw"]`],
       "JFK BA 01MAR27 LHR BA 03MAR27 BOS",
     )
       == CommandResult {
@@ -713,7 +697,7 @@ test "a trip may be valid only if it stays" with scenarios {
 test "one condition may serve two rules" with scenarios {
   with_tool(() => {
     expect check_under(
-      `"max_stopovers": 1, "no_stopover_zones": ["Hawaii"]`,
+      [`"max_stopovers": 1`, `"no_stopover_zones": ["Hawaii"]`],
       "JFK AA 01MAR27 xLAX AA 02MAR27 xHNL JL 03MAR27 NRT JL 15MAR27 ORD AA 16MAR27 JFK",
     )
       == CommandResult {
@@ -740,7 +724,7 @@ test "one condition may serve two rules" with scenarios {
 test "a repeated clock time may leave a stop unsettled" with scenarios {
   with_tool(() => {
     expect check_under(
-      `"max_one_way_stopovers": 0`,
+      [`"max_one_way_stopovers": 0`],
       "BOS AA 06NOV27 0100-0200 JFK AA 07NOV27 0130-0500 MIA",
     )
       == CommandResult {
@@ -786,8 +770,10 @@ test "more than 10 unsettled stops are refused, and counted" with scenarios {
 
 test "dates with and without years may be mixed" with scenarios {
   with_tool(() => {
-    write_file("rules.json", `{"program": "Example Miles", "max_connection_hours": 24}`)
-    expect check("jfk ba178 1mar27 1830-0630+1 lhr ba304 2mar 0845-1100 cdg//fco az 9mar+0 ewr")
+    expect check_under(
+      [],
+      "jfk ba178 1mar27 1830-0630+1 lhr ba304 2mar 0845-1100 cdg//fco az 9mar+0 ewr",
+    )
       == CommandResult {
         stdout: """
           Routing:     JFK BA178 01MAR27 1830-0630+1 xLHR BA304 02MAR 0845-1100 CDG // FCO AZ 09MAR+0 EWR
@@ -808,7 +794,7 @@ test "dates with and without years may be mixed" with scenarios {
 test "dates on the other lines keep their years" with scenarios {
   with_tool(() => {
     expect check_under(
-      `"max_stopovers": 1, "blackouts": [{"from": "2027-12-20", "to": "2028-01-03"}]`,
+      [`"max_stopovers": 1`, `"blackouts": [{"from": "2027-12-20", "to": "2028-01-03"}]`],
       "JFK BA 18DEC27 LHR BA 02JAN FCO AZ 2028-01-09 xLHR BA 10JAN JFK",
     )
       == CommandResult {
@@ -833,20 +819,20 @@ test "dates on the other lines keep their years" with scenarios {
 
 test "a date over the date line may be in the year before" with scenarios {
   with_tool(() => {
-    write_file("rules.json", `{"program": "Example Miles", "max_connection_hours": 24}`)
-    expect check("AKL QF 01JAN28 0030-1015-1 xHNL AA 31DEC 1400-2130 LAX") == CommandResult {
-      stdout: """
-        Routing:     AKL QF 01JAN28 0030-1015-1 xHNL AA 31DEC 1400-2130 LAX
-        Journey:     one way from Auckland to Los Angeles
-        Turnaround:  none
-        Segments:    2 flown
-        Overland:    0
-        Stopovers:   0
-        Connections: 1: HNL (3h 45m)
-        Result:      valid for Example Miles
+    expect check_under([], "AKL QF 01JAN28 0030-1015-1 xHNL AA 31DEC 1400-2130 LAX")
+      == CommandResult {
+        stdout: """
+          Routing:     AKL QF 01JAN28 0030-1015-1 xHNL AA 31DEC 1400-2130 LAX
+          Journey:     one way from Auckland to Los Angeles
+          Turnaround:  none
+          Segments:    2 flown
+          Overland:    0
+          Stopovers:   0
+          Connections: 1: HNL (3h 45m)
+          Result:      valid for Example Miles
 
-        """,
-    }
+          """,
+      }
   })
 }
 
@@ -861,28 +847,28 @@ test "a trip over the date line that lacks its -1 is told to add it" with scenar
 
 test "a date two days before the previous one is a year on" with scenarios {
   with_tool(() => {
-    expect check_under(`"max_trip_days": 330`, "JFK BA 10MAR27 LHR BA 08MAR JFK") == CommandResult {
-      exit_code: 1,
-      stdout: """
-        Routing:     JFK BA 10MAR27 LHR BA 08MAR JFK
-        Journey:     round trip from New York to London
-        Turnaround:  LHR (at least 362d 8h 25m)
-        Segments:    2 flown
-        Overland:    0
-        Stopovers:   0
-        Connections: 0
-        Broken:      max_trip_days: 364 days from the first departure to the last, and the limit is 330
-        Result:      not valid for Example Miles, 1 rule broken
+    expect check_under([`"max_trip_days": 330`], "JFK BA 10MAR27 LHR BA 08MAR JFK")
+      == CommandResult {
+        exit_code: 1,
+        stdout: """
+          Routing:     JFK BA 10MAR27 LHR BA 08MAR JFK
+          Journey:     round trip from New York to London
+          Turnaround:  LHR (at least 362d 8h 25m)
+          Segments:    2 flown
+          Overland:    0
+          Stopovers:   0
+          Connections: 0
+          Broken:      max_trip_days: 364 days from the first departure to the last, and the limit is 330
+          Result:      not valid for Example Miles, 1 rule broken
 
-        """,
-    }
+          """,
+      }
   })
 }
 
 test "29FEB is read if the twelve months have one" with scenarios {
   with_tool(() => {
-    write_file("rules.json", `{"program": "Example Miles", "max_connection_hours": 24}`)
-    expect check("JFK BA 20NOV27 LHR BA 29FEB JFK") == CommandResult {
+    expect check_under([], "JFK BA 20NOV27 LHR BA 29FEB JFK") == CommandResult {
       stdout: """
         Routing:     JFK BA 20NOV27 LHR BA 29FEB JFK
         Journey:     round trip from New York to London
@@ -901,8 +887,13 @@ test "29FEB is read if the twelve months have one" with scenarios {
 test "a trip that's open at both ends is told of each" with scenarios {
   with_tool(() => {
     expect check_under(
-      `"max_segments": 3, "max_overland_gaps": 0, "max_open_jaws": 1, `
-        + `"open_jaws_within_zone": true, "no_home_zone_stopovers": true`,
+      [
+        `"max_segments": 3`,
+        `"max_overland_gaps": 0`,
+        `"max_open_jaws": 1`,
+        `"open_jaws_within_zone": true`,
+        `"no_home_zone_stopovers": true`,
+      ],
       "bos aa 1jun27 08:00-09:30 jfk ba 4jun 0800-2000 x/lhr//lgw ba 5jun 0900-1230 fco // dxb "
         + "qr 15jun 0200-1000 mia",
     )
@@ -931,8 +922,7 @@ test "a trip that's open at both ends is told of each" with scenarios {
 // London's clocks go forward during the first stop.
 test "a date that's over a year on keeps its year in the standard routing" with scenarios {
   with_tool(() => {
-    write_file("rules.json", `{"program": "Example Miles", "max_connection_hours": 24}`)
-    expect check("JFK BA 26MAR27 2100-0900+1 LHR BA 28MAR 0930-1200 CDG AF 10APR28 JFK")
+    expect check_under([], "JFK BA 26MAR27 2100-0900+1 LHR BA 28MAR 0930-1200 CDG AF 10APR28 JFK")
       == CommandResult {
         stdout: """
           Routing:     JFK BA 26MAR27 2100-0900+1 xLHR BA 28MAR 0930-1200 CDG AF 10APR28 JFK
@@ -954,7 +944,7 @@ test "a round trip with no stay turns at a connection, which is still listed as 
     with scenarios {
   with_tool(() => {
     expect check_under(
-      `"max_stopovers": 0`,
+      [`"max_stopovers": 0`],
       "JFK AA 01APR27 0600-0700+0 xBOS AA 01APR 0900-1100 x ORD AA 01APR 1400-1700 LGA",
     )
       == CommandResult {

@@ -1,9 +1,7 @@
 import ./samples { trip_of }
 
-fn findings_for(text: Str, limits: Str = "") -> Findings {
-  award =
-    rules.parse("\{\"program\": \"P\", \"max_connection_hours\": 24{limits}}", samples.world())
-  check_all(award, trip_of(text))
+fn findings_for(text: Str, entries: [Str] = []) -> Findings {
+  check_all(samples.award_with(entries), trip_of(text))
 }
 
 fn turnarounds(text: Str) -> List<Size?> {
@@ -19,23 +17,23 @@ test "every combination of stays is tried, and connections come first" {
 }
 
 test "the verdict goes by all the readings" {
-  expect findings_for(by_way_of_london, `, "max_stopovers": 2`).verdict == :valid
-  expect findings_for(by_way_of_london, `, "max_stopovers": 1`).verdict
+  expect findings_for(by_way_of_london, [`"max_stopovers": 2`]).verdict == :valid
+  expect findings_for(by_way_of_london, [`"max_stopovers": 1`]).verdict
     == :undecided([Condition { at: 0, is_stay: false }])
-  expect findings_for(by_way_of_london, `, "max_segments": 3`).verdict == :broken
-  expect findings_for(maybe_one_way, `, "journeys": ["open_jaw"], "max_open_jaws": 0`).verdict
+  expect findings_for(by_way_of_london, [`"max_segments": 3`]).verdict == :broken
+  expect findings_for(maybe_one_way, [`"journeys": ["open_jaw"]`, `"max_open_jaws": 0`]).verdict
     == :never_valid
 }
 
 test "a rule is broken only if every reading breaks it" {
-  findings = findings_for(maybe_one_way, `, "journeys": ["open_jaw"], "max_segments": 1`)
+  findings = findings_for(maybe_one_way, [`"journeys": ["open_jaw"]`, `"max_segments": 1`])
   expect findings.broken.map(breach => breach.rule) == [:max_segments]
 }
 
 // Frankfurt is the turnaround unless Rome is a stay, and then it's a second stopover in Europe.
 test "a rule's reasons come from the reading with no unsettled stays" {
   text = "JFK BA 01MAR27 LHR BA 05MAR27 FRA LH 10MAR27 FCO AZ 11MAR27 JFK"
-  findings = findings_for(text, `, "no_stopover_zones": ["Europe"]`)
+  findings = findings_for(text, [`"no_stopover_zones": ["Europe"]`])
   expect findings.broken[0].reasons == ["the stopover at LHR is in Europe"]
   expect findings.assumed.is_empty()
 }
@@ -43,7 +41,7 @@ test "a rule's reasons come from the reading with no unsettled stays" {
 // Unless Rome is a stay, the trip turns in Frankfurt, and comes back by way of Rome.
 test "a reason is assumed if a reading breaks its rule only in another way" {
   text = "JFK BA 01MAR27 LHR BA 05MAR27 FRA LH 10MAR27 FCO AZ 11MAR27 JFK"
-  findings = findings_for(text, `, "max_segments_each_way": 1, "max_segments": 1`)
+  findings = findings_for(text, [`"max_segments_each_way": 1`, `"max_segments": 1`])
   expect findings.assumed.keys() == [
     (:max_segments_each_way, "2 flown segments on the outbound, and the limit is 1"),
     (:max_segments_each_way, "2 flown segments on the return, and the limit is 1"),
@@ -70,7 +68,7 @@ test "in a tie, an unsettled stop goes by its days like any other" {
 }
 
 test "all 10 stops may need a condition" {
-  :undecided(conditions) = findings_for(samples.daily_shuttle(10), `, "max_stopovers": 0`).verdict
+  :undecided(conditions) = findings_for(samples.daily_shuttle(10), [`"max_stopovers": 0`]).verdict
     else panic("it's valid with no stays")
   expect conditions.map(condition => condition.at) == [0, 1, 2, 3, 4, 5, 6, 7, 8, 9]
   expect conditions.all(condition => not condition.is_stay)

@@ -247,7 +247,8 @@ test "times come as a pair" {
 type Code = jfk | lhr | xiy | xxx
 type Minute = Int where 0 <= it < 1440
 
-data Hop {
+// A flight with any airports and any schedule, whether or not it could be flown.
+data DrawnFlight {
   origin: Code,
   destination: Code,
   number: u16?,
@@ -271,17 +272,17 @@ fn without_idle_mark(flight: Flight) -> Flight {
   Flight { ..flight, schedule: Schedule { ..flight.schedule, day_shift: none } }
 }
 
-test "the standard spelling reads back as the same flights" (hops: List<Hop>) {
+test "the standard spelling reads back as the same flights" (drawn: List<DrawnFlight>) {
   var flights = List<Flight>()
-  for hop in hops.filter(hop => hop.origin != hop.destination) {
-    times = hop.times.map(pair => Times { departure: clock(pair.0), arrival: clock(pair.1) })
+  for one in drawn.filter(one => one.origin != one.destination) {
+    times = one.times.map(pair => Times { departure: clock(pair.0), arrival: clock(pair.1) })
     flights.push(Flight {
-      origin: hop.origin.airport(),
-      destination: hop.destination.airport(),
+      origin: one.origin.airport(),
+      destination: one.destination.airport(),
       carrier: "X3",
-      number: hop.number.map(number => "{number}") else "",
-      schedule: Schedule { date: hop.date, times, day_shift: hop.day_shift },
-      follows_x: hop.follows_x and not flights.is_empty(),
+      number: one.number.map(number => "{number}") else "",
+      schedule: Schedule { date: one.date, times, day_shift: one.day_shift },
+      follows_x: one.follows_x and not flights.is_empty(),
     })
   }
 

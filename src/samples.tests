@@ -3,6 +3,7 @@ import time
 import ./airports
 import ./legs { Leg }
 import ./routing { Sector }
+import ./rules { Rules }
 import ./timetable
 import ./trip { Trip }
 
@@ -10,6 +11,16 @@ pub const airports_file: [u8] = embed "../examples/airports.csv"
 pub const rules_file: [u8] = embed "../examples/rules.json"
 
 pub fn world() -> airports.Airports { airports.parse(airports_file.utf8_lossy()) }
+
+// Writes a rules file with connections of up to 24 hours, and just these rules. Each is a key and
+// its value, as in `"max_stopovers": 1`.
+pub fn rules_file_with(entries: [Str]) -> Text {
+  var text = `{"program": "Example Miles", "max_connection_hours": 24`
+  for entry in entries { text.add(", {entry}") }
+  text + "}"
+}
+
+pub fn award_with(entries: [Str]) -> Rules { rules.parse(rules_file_with(entries), world()) }
 
 pub fn legs_of(text: Str) -> List<Leg> { timetable.legs_for(routing.parse(text), world()) }
 
