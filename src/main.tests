@@ -2,7 +2,7 @@
 import server/scenarios { CommandResult, run_command, start_command, write_file }
 import ./samples
 
-fn with_tool(scene: fn()) {
+pub fn with_tool(scene: fn()) {
   scenarios.run(
     main,
     autostart: false,
@@ -11,17 +11,17 @@ fn with_tool(scene: fn()) {
   )
 }
 
-fn check(arguments: Str, input: [u8] = []) -> CommandResult {
+pub fn check(arguments: Str, input: [u8] = []) -> CommandResult {
   run_command("--airports airports.csv --rules rules.json {arguments}", input)
 }
 
 // Checks a routing against a program with just these rules, and connections of up to 24 hours.
-fn check_under(entries: [Str], text: Str) -> CommandResult {
+pub fn check_under(entries: [Str], text: Str) -> CommandResult {
   write_file("rules.json", samples.rules_file_with(entries))
   check(text)
 }
 
-fn refusal(message: Str) -> CommandResult {
+pub fn refusal(message: Str) -> CommandResult {
   CommandResult { exit_code: 2, stderr: "award-route: {message}\n" }
 }
 
@@ -31,30 +31,8 @@ test "the routing is one argument, several, or standard input" with scenarios {
     expect expected.exit_code == 0 and expected.stdout.contains("JFK BA 01MAR27 LHR\n")
     expect check("jfk ba 1mar27 lhr") == expected
     expect check("", input: "\u{feff}jfk ba\r\n1mar27 lhr\r\n") == expected
-  })
-}
-
-test "a routing that can't be read exits with 2" with scenarios {
-  with_tool(() => {
-    expect check("JFK BA 01MAR LHR")
-      == refusal(`the first date needs its year, as in 01MAR27, but found "01MAR"`)
-    expect check("JFK BA 29FEB27 LHR") == refusal(`there's no such date as "29FEB27"`)
-    expect check("JFK BA 10MRA27 LHR")
-      == refusal(`expected a date with its year, such as 01MAR27, but found "10MRA27"`)
-    expect check("") == refusal("expected an airport, such as LHR, but the routing ends")
     expect check("", input: [0xff]) == refusal("the routing isn't UTF-8 text")
   })
-}
-
-test "a bad date isn't blamed on its year" with scenarios {
-  (typed, message) = each(
-    ("JFK BA 01FEB27 LHR BA 29FEB27 JFK", `there's no such date as "29FEB27"`),
-    ("JFK BA 31APR27 LHR", `there's no such date as "31APR27"`),
-    ("JFK BA 2027-04-31 LHR", `there's no such date as "2027-04-31"`),
-    ("JFK BA 01MAR27 LHR BA 10MRA JFK", `expected a date, such as 10MAR, but found "10MRA"`),
-    ("JFK BA 01MAR27 LHR BA", "expected a date, such as 10MAR, but the routing ends"),
-  )
-  with_tool(() => { expect check(typed) == refusal(message) })
 }
 
 test "an open jaw is reported in full" with scenarios {
@@ -98,22 +76,6 @@ test "every broken rule is listed, and the exit code is 1" with scenarios {
 
           """,
       }
-  })
-}
-
-test "a trip that can't be placed exits with 2" with scenarios {
-  with_tool(() => {
-    expect check("JFK BA 01MAR27 ZZZ") == refusal("ZZZ isn't in the airports file")
-  })
-}
-
-test "a bad file is named" with scenarios {
-  with_tool(() => {
-    expect run_command("-a lost.csv -r rules.json") == refusal("lost.csv: no such file or folder")
-    write_file("rules.json", `{"program": "P", "max_connection_hours": -1}`)
-    expect check("") == refusal(`rules.json: "max_connection_hours": can't be negative`)
-    write_file("airports.csv", samples.airports_file + "Luton,LHR,Europe,UTC,0,0".bytes)
-    expect check("") == refusal("airports.csv: LHR is listed twice")
   })
 }
 
@@ -182,62 +144,6 @@ test "the printed routing gives the same report, with nothing left to flag" with
     again = check("", input: lines[0].trim_prefix("Routing:"))
     expect again.exit_code == first.exit_code
     expect again.stdout.lines() == lines.filter(line => not line.starts_with("Flagged:"))
-  })
-}
-
-test "each refusal of a routing names what's wrong" with scenarios {
-  (typed, message) = each(
-    ("JFK BA 01MAR27 xLHR", "LHR is marked x, but isn't between two flights"),
-    ("JFK BA 01MAR27 LHR // CDG", "an overland gap has to be between two flights"),
-    ("JFK BA 01MAR27 JFK", "a flight can't go from JFK to JFK: it never leaves New York"),
-    ("ZZZ BA 01MAR27 ZZZ", "a flight can't go from ZZZ to ZZZ"),
-    ("JFK BA 27MAR27 1300-0130+1 LHR", "the clocks at LHR skip that time on 28MAR27"),
-    ("JFK BA 31DEC9999 LHR", "a date is too close to the end of the calendar"),
-    (
-      "JFK BA 01MAR27 1830-0630 LHR",
-      "JFK-LHR lands before it leaves: if it lands on a later date, add +1 or +2",
-    ),
-    ("JFK BA 01MAR27+1 LHR BA 01MAR27 CDG", "LHR-CDG leaves before the previous flight lands"),
-    (
-      "JFK BA 01MAR LHR BA 10MAR27 JFK",
-      `the first date needs its year, as in 01MAR27, but found "01MAR"`,
-    ),
-    (
-      "JFK BA 20FEB27 LHR BA 29FEB JFK",
-      `there's no "29FEB" in the twelve months from the day before 20FEB27`,
-    ),
-    ("JFK BA 01MAR27 LHR BA 28MAR 0130-0500 CDG", "the clocks at LHR skip that time on 28MAR27"),
-    (
-      "JFK BA 10MAR27 LHR BA 09MAR JFK",
-      "LHR-JFK leaves before the previous flight lands: JFK-LHR takes at least 288 minutes: "
-        + "if JFK-LHR lands the day before it leaves, add -1",
-    ),
-  )
-  with_tool(() => { expect check(typed) == refusal(message) })
-}
-
-test "each refusal of a file names what's wrong" with scenarios {
-  (row, message) = each(
-    ("Oslo,ENGM,Europe,UTC,0,0", `Oslo's airport "ENGM" isn't three letters`),
-    ("london,LTN,Europe,UTC,0,0", "london has two rows: list a city's airports in one"),
-    ("Oslo,OSL,Europe,Oslo,0,0", `Oslo's time zone "Oslo" isn't one such as Europe/London`),
-    ("Oslo,OSL,EUROPE,UTC,0,0", `a zone is spelled both "Europe" and "EUROPE"`),
-  )
-  with_tool(() => {
-    expect check_under([`"no_stopover_zones": ["Mars"]`], "")
-      == refusal(`rules.json: no airport is in the zone "Mars"`)
-    write_file("airports.csv", samples.airports_file + row.bytes)
-    expect check("") == refusal("airports.csv: {message}")
-  })
-}
-
-test "a longitude that has lost its minus is refused, with its line" with scenarios {
-  with_tool(() => {
-    write_file("airports.csv", samples.airports_file.utf8_lossy().replace("-118.24", "118.24"))
-    expect check_under([`"max_one_way_stopovers": 0`], "JFK AA 01MAR27 LAX AA 10MAR SFO")
-      == refusal(
-        "airports.csv: Los Angeles's longitude doesn't fit the time zone America/Los_Angeles, on line 7"
-      )
   })
 }
 
@@ -331,72 +237,6 @@ test "every stop is listed, and a rule that's broken twice counts once" with sce
   })
 }
 
-test "a flight or a gap that's too quick is refused, and named" with scenarios {
-  (typed, message) = each(
-    (
-      "JFK BA 01MAR27 0900-2100 xLHR // SYD QF 02MAR27 0900-1400 AKL",
-      "LHR // SYD is too quick, since it takes at least 880 minutes overland",
-    ),
-    (
-      "JFK BA 01MAR27 0900-1500 LHR",
-      "JFK-LHR is too quick, since it takes at least 288 minutes: "
-        + "if it lands on a later date, add +1 or +2",
-    ),
-    (
-      "JFK BA 01MAR27 xLHR BA 01MAR27 0600-0800 CDG",
-      "LHR-CDG leaves before the previous flight lands: JFK-LHR takes at least 288 minutes",
-    ),
-  )
-  with_tool(() => { expect check(typed) == refusal(message) })
-}
-
-const too_long = "takes too long: check its times and its day mark"
-
-// The greatest time from New York to London is 10h 36m.
-test "a flight that must take over six hours more than its greatest time is refused"
-    with scenarios {
-  schedule = each("01MAR27 1830-0630+2", "01MAR27 1830-1607+1", "01MAR27+2")
-  with_tool(() => {
-    expect check_under([`"max_stopovers": 0`], "JFK BA {schedule} xLHR BA 03MAR 0900-1200 FCO")
-      == refusal("JFK-LHR {too_long}")
-  })
-}
-
-test "a flight that takes just six hours more than its greatest time is checked" with scenarios {
-  with_tool(() => {
-    expect check_under(
-      [`"max_stopovers": 0`],
-      "JFK BA 01MAR27 1830-1606+1 xLHR BA 03MAR 0900-1200 FCO",
-    )
-      == CommandResult {
-        stdout: """
-          Routing:     JFK BA 01MAR27 1830-1606+1 xLHR BA 03MAR 0900-1200 FCO
-          Journey:     one way from New York to Rome
-          Turnaround:  none
-          Segments:    2 flown
-          Overland:    0
-          Stopovers:   0
-          Connections: 1: LHR (16h 54m)
-          Result:      valid for Example Miles
-
-          """,
-      }
-  })
-}
-
-test "the first flight that's too long is named, unless something else refuses the trip"
-    with scenarios {
-  (typed, message) = each(
-    ("JFK BA 01MAR27 LHR BA 05MAR+2 CDG AF 10MAR+3 JFK", "LHR-CDG {too_long}"),
-    ("{samples.daily_shuttle(11)} AA 20JUN+2 MIA", "JFK-MIA {too_long}"),
-    ("JFK BA 01MAR27+2 LHR BA 05MAR ZZZ", "ZZZ isn't in the airports file"),
-    ("JFK BA 01MAR27+2 LHR BA 28MAR 0130-0500 CDG", "the clocks at LHR skip that time on 28MAR27"),
-    ("JFK BA 01MAR27+2 LHR BA 02MAR CDG", "LHR-CDG leaves before the previous flight lands"),
-    ("JFK AA 01MAR27+2 EWR", "the trip never leaves New York"),
-  )
-  with_tool(() => { expect check(typed) == refusal(message) })
-}
-
 // The real flight lands on the 7th.
 test "a long flight isn't assumed to land on the date that it leaves" with scenarios {
   mark = each("x", "")
@@ -476,22 +316,6 @@ test "a connection is measured from a flight's earliest landing" with scenarios 
 
         """,
     }
-  })
-}
-
-test "a trip to nowhere is refused, whatever else is wrong with its timing" with scenarios {
-  (typed, more) = each(
-    ("JFK AA 01MAR27 EWR", ""),
-    ("JFK AA 01MAR27 EWR // LGA AA 09MAR27 JFK", ""),
-    ("JFK AA 01MAR27 xEWR AA 02MAR27 LGA", ""),
-    ("JFK AA 14MAR27 0230-0400 EWR", ", and the clocks at JFK skip that time on 14MAR27"),
-    (
-      "JFK AA 01MAR27 1000-0900 EWR",
-      ", and JFK-EWR lands before it leaves: if it lands on a later date, add +1 or +2",
-    ),
-  )
-  with_tool(() => {
-    expect check(typed) == refusal("the trip never leaves New York{more}")
   })
 }
 
@@ -759,15 +583,6 @@ test "each possible turnaround is shown, but each journey only once" with scenar
   })
 }
 
-test "more than 10 unsettled stops are refused, and counted" with scenarios {
-  with_tool(() => {
-    expect check(samples.daily_shuttle(11)) == refusal(
-      "11 stops are unsettled, and the limit is 10: "
-        + "give the landing dates or the times of the flights beside them, as in 01MAR27+1 or 1830-0630+1"
-    )
-  })
-}
-
 test "dates with and without years may be mixed" with scenarios {
   with_tool(() => {
     expect check_under(
@@ -833,15 +648,6 @@ test "a date over the date line may be in the year before" with scenarios {
 
           """,
       }
-  })
-}
-
-test "a trip over the date line that lacks its -1 is told to add it" with scenarios {
-  with_tool(() => {
-    expect check("AKL QF 02MAR27 xHNL AA 01MAR LAX") == refusal(
-      "HNL-LAX leaves before the previous flight lands: if AKL-HNL lands the day before it leaves, add -1"
-    )
-    expect check("AKL QF 02MAR27-1 xHNL AA 01MAR LAX").exit_code == 0
   })
 }
 
