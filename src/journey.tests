@@ -106,14 +106,14 @@ fn path_of(visits: [Visit], swaps: Bool) -> Text {
   for at, visit in visits {
     arrival = visit.arrival.airport(swaps and visit.swaps_arrival)
     departure = (visit.departure else visit.arrival).airport(swaps and visit.swaps_departure)
-    mark = if visit.is_short and visit.departure is none { "x" } else { "" }
+    x = if visit.is_short and visit.departure is none { "x" } else { "" }
     words.push(
       if at == 0 {
         departure
       } else if at == visits.size - 1 {
         arrival
       } else {
-        "{mark}{arrival}//{departure}"
+        "{x}{arrival}//{departure}"
       }
     )
   }

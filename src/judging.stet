@@ -16,8 +16,8 @@ import ./trip { Trip }
 
 pub data Outcome { lines: List<report.Line>, exit_code: u8 }
 
-// The summary is this trip's, and just the wrong marks are flagged. The rules that are named, the
-// verdict and the exit code go by the readings alone.
+// The summary is this trip's, and just a wrong or missing x is flagged. The rules that are named,
+// the verdict and the exit code go by the readings alone.
 spec fn is_outcome_for(
   outcome: Outcome,
   award: Rules,
@@ -27,7 +27,7 @@ spec fn is_outcome_for(
   report.summarizes(outcome.lines, route, findings)
     and are_outlines_of(findings.outlines, route)
     and are_certain_stopovers(findings.stopovers, route)
-    and report.flags_wrong_marks(outcome.lines, route)
+    and report.flags_each_wrong_x(outcome.lines, route)
     and (every rule: breaches.Rule {
       report.names_as_broken(outcome.lines, rule) == always_breaks(rule, award, route)
         and report.names_as_at_risk(outcome.lines, rule)

@@ -16,7 +16,7 @@ table Ending | text: Str {
 
 // A flight as an agent might jot it, going on from wherever the last one landed.
 data JottedFlight {
-  is_marked: Bool,
+  has_x: Bool,
   overland_to: Airport?,
   number: u8?,
   days_later: DaysLater,
@@ -27,7 +27,7 @@ data JottedFlight {
 fn routing_of(flights: [JottedFlight]) -> Text {
   var text = "", here = "lax", date = time.Date { year: 2027, month: 3, day: 10 }
   for at, jotted in flights {
-    text.add(if at > 0 and jotted.is_marked { " x{here}" } else { " {here}" })
+    text.add(if at > 0 and jotted.has_x { " x{here}" } else { " {here}" })
     if at > 0 and jotted.overland_to is some(airport) { text.add("//{airport.name}") }
     date = date.plus_days(jotted.days_later) else panic("it's far from the calendar's end")
     text.add(
@@ -56,22 +56,23 @@ test "any standard routing gives the same report, without the flags" (drawn: Lis
   }
 }
 
-fn without_marks(outcome: Outcome) -> Outcome {
+fn without_lines_about_x(outcome: Outcome) -> Outcome {
   Outcome { ..outcome, lines: outcome.lines.filter(line => line.label is not :routing | :flagged) }
 }
 
-// Each flight has its other mark. There are few, since each unsettled stop doubles the readings.
-type MovedMarks = List<(JottedFlight, Bool)> where it.size <= 10
+// Each flight comes with whether it has an x the second time. There are few, since each unsettled
+// stop doubles the readings.
+type FlightsWithOtherX = List<(JottedFlight, Bool)> where it.size <= 10
 
-test "moving any routing's marks changes only its Routing and Flagged lines" (drawn: MovedMarks) {
+test "moving an x changes only the Routing and Flagged lines" (drawn: FlightsWithOtherX) {
   world = samples.world()
   award = rules.parse(samples.rules_file.utf8_lossy(), world)
   var kept = List<JottedFlight>(), moved = List<JottedFlight>()
-  for (jotted, is_marked) in drawn {
+  for (jotted, has_x) in drawn {
     first = judge(routing.parse(routing_of(kept + [jotted])), world, award) catch _ { continue }
     kept.push(jotted)
-    moved.push(JottedFlight { ..jotted, is_marked })
-    expect without_marks(judge(routing.parse(routing_of(moved)), world, award))
-      == without_marks(first)
+    moved.push(JottedFlight { ..jotted, has_x })
+    expect without_lines_about_x(judge(routing.parse(routing_of(moved)), world, award))
+      == without_lines_about_x(first)
   }
 }

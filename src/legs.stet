@@ -79,7 +79,7 @@ spec fn Window.is_local(
 // the date that's marked. A long one with no day mark may go on past that date.
 spec fn Leg.has_right_arrival(self, world: Airports) -> Bool {
   schedule = @flight.schedule
-  date = schedule.date.plus_days(schedule.day_shift else 0) else return false
+  date = schedule.date.plus_days(schedule.day_mark else 0) else return false
   if schedule.times is some(times) {
     return @arrival.is_local(@destination, date, times.arrival, world)
   }
@@ -89,7 +89,7 @@ spec fn Leg.has_right_arrival(self, world: Airports) -> Bool {
   soonest = @departure.earliest + 1m * max(miles / 12, 1)
   @arrival.is_span
     and @arrival.earliest == max(clocks.start_of_day(date), soonest)
-    and if miles > 1500 and schedule.day_shift is none {
+    and if miles > 1500 and schedule.day_mark is none {
       @arrival.latest == @departure.latest + (1h + 1m * (miles / 6))
     } else {
       date.plus_days(1) is some(next)
@@ -140,7 +140,7 @@ fn arrival_window(
 
   // Agents seldom write the +1 or +2 on a long flight, so leaving it off rules out no later date.
   is_long = miles_between(origin, destination) > longest_short_flight_miles
-  if is_long and schedule.times is none and schedule.day_shift is none {
+  if is_long and schedule.times is none and schedule.day_mark is none {
     return Window {
       earliest: max(clocks.start_of_day(schedule.date), soonest),
       latest: departure.latest + greatest_flight_time(origin, destination),
@@ -148,7 +148,7 @@ fn arrival_window(
     }
   }
 
-  date = days_later(schedule.date, schedule.day_shift else 0)
+  date = days_later(schedule.date, schedule.day_mark else 0)
   written = window(clocks, date, schedule.times?.arrival)
     else fail LegError.no_such_time(flight.destination, date)
   if schedule.times is not none { return written }

@@ -32,11 +32,11 @@ spec fn keeps_limits(passage: Passage, flight: Flight, world: Airports) -> Bool 
   length = passage.landing - passage.takeoff
   shows(origin_clocks, passage.takeoff, schedule.date, schedule.times?.departure)
     and is_time_to_fly(length, from, to)
-    and if schedule.times is none and schedule.day_shift is none and miles > 1500 {
+    and if schedule.times is none and schedule.day_mark is none and miles > 1500 {
       passage.landing >= destination_clocks.start_of_day(schedule.date)
         and length <= 1h + 1m * (miles / 6)
     } else {
-      schedule.date.plus_days(schedule.day_shift else 0) is some(date)
+      schedule.date.plus_days(schedule.day_mark else 0) is some(date)
         and shows(destination_clocks, passage.landing, date, schedule.times?.arrival)
     }
 }
@@ -78,8 +78,8 @@ pub proof fn real_flight_is_not_too_long(passages: [Passage], flights: [Flight],
   real_trip_is_not_impossible(passages, flights, world)
 }
 
-// Each stop's bounds hold its real length. If it's settled, its mark is flagged just if that length
-// belies it, and otherwise it isn't flagged.
+// Each stop's bounds hold its real length. If it's settled, it's flagged just if that length belies
+// its x or its lack of one, and otherwise it isn't flagged.
 pub proof fn real_stops_are_told_truly(
   passages: [Passage],
   flights: [Flight],
@@ -93,10 +93,10 @@ pub proof fn real_stops_are_told_truly(
       length = passages[at + 1].takeoff - passages[at].landing
       stop.length.shortest <= length <= stop.length.longest
         and if stop.kind == :unsettled {
-          not stop.contradicts_mark()
+          not stop.contradicts_x()
         } else {
           (stop.kind == :connection) == (length <= max_connection)
-            and stop.contradicts_mark() == (flights[at + 1].follows_x != (length <= max_connection))
+            and stop.contradicts_x() == (flights[at + 1].follows_x != (length <= max_connection))
         }
     }
   }

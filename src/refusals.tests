@@ -28,16 +28,16 @@ test "-1 is suggested just for a flight with no day mark, if the next is dated t
     ("JFK", "LHR", "LHR", " 0900-2100"),
     ("JFK", "BOS", "BOS", " 0800-0900"),
   )
-  (written_times, mark) = (each("", times), each("", "+0", "-0", "+1"))
+  (written_times, day_mark) = (each("", times), each("", "+0", "-0", "+1"))
   date = each("30DEC27", "31DEC27", "31DEC28", "01JAN28")
   text =
-    "{opening}{origin} AA 01JAN28{written_times}{mark} {stop}//{onward} AA {date} 0030-2330 MIA"
+    "{opening}{origin} AA 01JAN28{written_times}{day_mark} {stop}//{onward} AA {date} 0030-2330 MIA"
   message = why_impossible(text)
   if date == "31DEC27" {
     expect message.starts_with("{onward}-MIA leaves before the previous flight lands")
   }
 
-  if date == "31DEC27" and mark == "" {
+  if date == "31DEC27" and day_mark == "" {
     expect message.ends_with(": if {origin}-{stop} lands the day before it leaves, add -1")
   } else {
     expect not message.contains("add -1")

@@ -56,10 +56,10 @@ fn describe_stop(stop: Stop) -> Text {
   "{name_stop(stop)} ({format_length(stop)})"
 }
 
-fn describe_mark(stop: Stop) -> Text {
+fn describe_flag(stop: Stop) -> Text {
   claim result.starts_with(stop.arrival_airport)
 
-  if stop.is_marked {
+  if stop.has_x {
     "{stop.place()} is marked x, but is too long for a connection ({format_length(stop)})"
   } else {
     "{stop.place()} has no x, but is a connection ({format_length(stop)})"
@@ -193,10 +193,11 @@ fn summary(route: Trip, findings: Findings) -> List<Line> {
   report
 }
 
-// Each wrong mark has a line that begins with its airport, in order, and there are no other flags.
-pub spec fn flags_wrong_marks(lines: [Line], route: Trip) -> Bool {
+// Each wrong or missing x has a line that begins with its airport, in order, and there are no other
+// flags.
+pub spec fn flags_each_wrong_x(lines: [Line], route: Trip) -> Bool {
   flags = lines.filter(line => line.label == :flagged)
-  wrong = route.stops.filter(stop => stop.kind == if stop.is_marked { :stay } else { :connection })
+  wrong = route.stops.filter(stop => stop.kind == if stop.has_x { :stay } else { :connection })
   flags.size == wrong.size
     and every at, flag in flags { flag.value.starts_with(wrong[at].arrival_airport) }
 }
@@ -223,11 +224,11 @@ pub spec fn ends_with_verdict(lines: [Line], given: Verdict) -> Bool {
 
 fn flags(route: Trip) -> List<Line> {
   claim every line in result { line.label == :flagged }
-  claim flags_wrong_marks(result, route)
+  claim flags_each_wrong_x(result, route)
 
   route.stops
-    .filter(stop => stop.contradicts_mark())
-    .map(stop => Line { label: :flagged, value: describe_mark(stop) })
+    .filter(stop => stop.contradicts_x())
+    .map(stop => Line { label: :flagged, value: describe_flag(stop) })
 }
 
 fn describe_reason(rule: Rule, reason: Str, is_assumed: Bool) -> Line {
@@ -291,7 +292,7 @@ fn doubts(route: Trip, findings: Findings) -> List<Line> {
 pub fn lines(route: Trip, findings: Findings, program: Str) -> List<Line> {
   require not findings.outlines.is_empty()
   claim summarizes(result, route, findings)
-  claim flags_wrong_marks(result, route)
+  claim flags_each_wrong_x(result, route)
   claim every rule: Rule {
     names_as_broken(result, rule)
       == any breach in findings.broken { breach.rule == rule and not breach.reasons.is_empty() }
@@ -310,7 +311,7 @@ pub fn lines(route: Trip, findings: Findings, program: Str) -> List<Line> {
   prove report.filter(line => line.label == :flagged).is_empty()
   prove report.count(line => line.label == :broken) == 0
   report.append(flags(route))
-  prove flags_wrong_marks(report, route)
+  prove flags_each_wrong_x(report, route)
   prove report.count(line => line.label == :broken) == 0
   spec flagged = report.filter(line => line.label == :flagged)
   report.append(reasons(findings.broken, findings.assumed))

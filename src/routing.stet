@@ -7,15 +7,20 @@ import time
 
 pub type AirportCode = Text where is_airport_code(it), "must be three capital letters"
 pub type CarrierCode = Text where is_carrier_code(it), "must be a code such as BA or B6"
-pub type DayShift = Int where -9 <= it <= 9
+
+// How many dates later a flight lands, as in +1.
+pub type DayMark = Int where -9 <= it <= 9
 
 // What the clocks show at each end of a flight.
 pub data Times { departure: time.TimeOfDay, arrival: time.TimeOfDay }
 
+// The day mark is kept as it was written. A +0 after times doesn't change when the flight lands, so
+// `format_schedule` drops it. But it's kept here, since a refusal advises adding -1 only to a
+// flight that has no day mark.
 pub data Schedule {
   date: time.Date,  // The local date of departure.
   times: Times? = none,
-  day_shift: DayShift? = none,  // How many dates later it lands, if it has a day mark.
+  day_mark: DayMark? = none,
 }
 
 // A routing is a list of these. An overland gap has no entry of its own: it's where one flight's
@@ -26,7 +31,7 @@ pub data Flight {
   carrier: CarrierCode,
   number: Text = "",
   schedule: Schedule,
-  follows_x: Bool = false,  // Whether the stop before this flight is marked as a connection.
+  follows_x: Bool = false,  // Whether the stop before this flight has an x, for a connection.
 }
 
 // A flight's two airports, which messages name it by, as in JFK-LHR.
@@ -49,7 +54,7 @@ pub table Part | description: Str {
 pub type SyntaxError =
   | unexpected(Part, Text)
   | ends_early(Part)
-  | mark_at_end(Text)
+  | x_at_end(Text)
   | gap_at_end
   | flight_to_itself(Text)
   | needs_year(Text)
@@ -60,7 +65,7 @@ pub fn SyntaxError.message(self) -> Text {
   match self {
     :unexpected(part, word) => "expected {part.description}, but found \"{word}\""
     :ends_early(part) => "expected {part.description}, but the routing ends"
-    :mark_at_end(airport) => "{airport} is marked x, but isn't between two flights"
+    :x_at_end(airport) => "{airport} is marked x, but isn't between two flights"
     :gap_at_end => "an overland gap has to be between two flights"
     :flight_to_itself(airport) => "a flight can't go from {airport} to {airport}"
     :needs_year(word) => "the first date needs its year, as in 01MAR27, but found \"{word}\""
@@ -97,7 +102,7 @@ fn Words.skip(edit self, word: Str) -> Bool {
   is_next
 }
 
-// Returns an airport, and whether it's marked as a connection.
+// Returns an airport, and whether it has an x.
 fn Words.airport(edit self) -> (AirportCode, Bool) {
   has_separate_x = @skip("X")
   word = @next(:airport)
@@ -120,10 +125,10 @@ fn Words.carrier(edit self) -> (CarrierCode, Text) {
 }
 
 // Returns a date and any day mark on it. `previous` is the previous flight's date, if there is one.
-fn Words.date(edit self, previous: time.Date?) -> (time.Date, DayShift?) {
+fn Words.date(edit self, previous: time.Date?) -> (time.Date, DayMark?) {
   wanted: Part = if previous is none { :first_date } else { :later_date }
   word = @next(wanted)
-  (text, day_shift) = split_day_shift(word)
+  (text, day_mark) = split_day_mark(word)
   date = match parse_date(text) else fail SyntaxError.unexpected(wanted, word) {
     :with_year(year, month, day) =>
       time.Date.of(year, month, day) else fail SyntaxError.not_on_calendar(word)
@@ -133,27 +138,27 @@ fn Words.date(edit self, previous: time.Date?) -> (time.Date, DayShift?) {
     }
   }
 
-  (date, day_shift)
+  (date, day_mark)
 }
 
 fn Words.schedule(edit self, previous: time.Date?) -> Schedule {
-  (date, date_shift) = @date(previous)
-  if date_shift is not none { return Schedule { date, day_shift: date_shift } }
+  (date, mark_on_date) = @date(previous)
+  if mark_on_date is not none { return Schedule { date, day_mark: mark_on_date } }
 
   has_times = @peek() is some(word) and word.get(0) is some(first) and first.is_digit()
   if not has_times { return Schedule { date } }
 
   times_word = @next(:times)
-  (times_text, day_shift) = split_day_shift(times_word)
+  (times_text, day_mark) = split_day_mark(times_word)
   times = parse_times(times_text) else fail SyntaxError.unexpected(:times, times_word)
-  Schedule { date, times, day_shift }
+  Schedule { date, times, day_mark }
 }
 
 // Takes an ending such as +1 or -1 off a word.
-fn split_day_shift(word: Str) -> (Str, DayShift?) {
+fn split_day_mark(word: Str) -> (Str, DayMark?) {
   ending = word.last_bytes(2)
   if ending.get(0) is some('+' | '-') and ending.to_int() is some(days) {
-    return (word[..word.size - ending.size], DayShift.of(days))
+    return (word[..word.size - ending.size], DayMark.of(days))
   }
 
   (word, none)
@@ -250,27 +255,27 @@ pub fn parse(text: Str) -> List<Flight> {
 
   var flights = List<Flight>()
   var (origin, follows_x) = words.airport()
-  if follows_x { fail SyntaxError.mark_at_end(origin) }
+  if follows_x { fail SyntaxError.x_at_end(origin) }
 
   loop {
     (carrier, number) = words.carrier()
     schedule = words.schedule(flights.last()?.schedule.date)
-    (destination, is_marked) = words.airport()
+    (destination, has_x) = words.airport()
     if destination == origin { fail SyntaxError.flight_to_itself(origin) }
     flights.push(Flight { origin, destination, carrier, number, schedule, follows_x })
 
     if words.peek() is none {
-      if is_marked { fail SyntaxError.mark_at_end(destination) }
+      if has_x { fail SyntaxError.x_at_end(destination) }
       return flights
     }
 
     origin = destination
-    follows_x = is_marked
+    follows_x = has_x
     if words.skip("//") {
-      (far_side, is_far_side_marked) = words.airport()
+      (far_side, far_side_has_x) = words.airport()
       if words.peek() is none { fail SyntaxError.gap_at_end }
       origin = far_side
-      follows_x = is_marked or is_far_side_marked
+      follows_x = has_x or far_side_has_x
     }
   }
 }
@@ -309,7 +314,7 @@ fn format_schedule(schedule: Schedule, previous: time.Date?) -> Text {
   }
 
   // Times with no day mark already mean the same date.
-  if schedule.day_shift is some(days) and (days != 0 or schedule.times is none) {
+  if schedule.day_mark is some(days) and (days != 0 or schedule.times is none) {
     text.add(if days < 0 { "{days}" } else { "+{days}" })
   }
 
@@ -326,10 +331,10 @@ pub fn format(flights: [Flight]) -> Text {
       text.add(" // {flight.origin}")
     }
 
-    mark = if flights.get(at + 1) is some(next) and next.follows_x { "x" } else { "" }
+    x = if flights.get(at + 1) is some(next) and next.follows_x { "x" } else { "" }
     previous = flights.get(at - 1)?.schedule.date
     text.add(" {flight.carrier}{flight.number} {format_schedule(flight.schedule, previous)}")
-    text.add(" {mark}{flight.destination}")
+    text.add(" {x}{flight.destination}")
   }
 
   text

@@ -1,10 +1,10 @@
 fn standard(text: Str) -> Text { format(parse(text)) }
 
 test "every spelling has one standard form" {
-  mark = each("xLHR", "x LHR", "X/LHR", "xlhr")
+  connection = each("xLHR", "x LHR", "X/LHR", "xlhr")
   date = each("1mar27", "01MAR2027", "2027-03-01")
   times = each("1830-0630+1", "18:30-06:30+1")
-  expect standard(" jfk  ba178 {date}\t{times} {mark} b6 2mar27 cdg//fco az 9mar27+1 jfk\n")
+  expect standard(" jfk  ba178 {date}\t{times} {connection} b6 2mar27 cdg//fco az 9mar27+1 jfk\n")
     == "JFK BA178 01MAR27 1830-0630+1 xLHR B6 02MAR CDG // FCO AZ 09MAR+1 JFK"
 }
 
@@ -24,7 +24,7 @@ test "either side of a gap may have the x" {
     == "JFK BA 01MAR27 xLHR // LGW BA 01MAR FCO"
 }
 
-test "each x marks its own stop, and no later one" {
+test "each x is on its own stop, and no later one" {
   (first, second, third) = (each("x", ""), each("x", ""), each("x", ""))
   gap = each("", "//ORY")
   flights =
@@ -33,21 +33,21 @@ test "each x marks its own stop, and no later one" {
     == [false, first == "x", second == "x", third == "x"]
 }
 
-test "a code that starts with X isn't a mark" {
+test "a code that starts with X isn't taken for a connection" {
   text = "XIY X3 01MAR27 XMN XQ 05MAR xXIY MU 05MAR XRY"
   expect parse(text).map(flight => flight.follows_x) == [false, false, true]
   expect standard(text) == text
 }
 
 test "a flight may land the day before it leaves" {
-  expect parse("HND NH 02MAR27 0030-1230-1 HNL")[0].schedule.day_shift == -1
+  expect parse("HND NH 02MAR27 0030-1230-1 HNL")[0].schedule.day_mark == -1
   expect standard("HND NH 2027-03-02-1 HNL") == "HND NH 02MAR27-1 HNL"
 }
 
 test "a day mark for the same date is kept as +0, unless the flight has times" {
-  (date, mark) = (each("01MAR27", "2027-03-01"), each("+0", "-0"))
-  expect standard("JFK BA {date}{mark} LHR") == "JFK BA 01MAR27+0 LHR"
-  expect standard("JFK BA {date} 0900-2100{mark} LHR") == "JFK BA 01MAR27 0900-2100 LHR"
+  (date, day_mark) = (each("01MAR27", "2027-03-01"), each("+0", "-0"))
+  expect standard("JFK BA {date}{day_mark} LHR") == "JFK BA 01MAR27+0 LHR"
+  expect standard("JFK BA {date} 0900-2100{day_mark} LHR") == "JFK BA 01MAR27 0900-2100 LHR"
   expect standard("JFK BA {date} LHR") == "JFK BA 01MAR27 LHR"
 }
 
@@ -61,8 +61,8 @@ test "a routing that can't be read says why" {
   expect parse("JFKK BA 01MAR27 LHR") fails :unexpected(:airport, "JFKK")
   expect parse("JFK Bé 01MAR27 LHR") fails :unexpected(:carrier, "Bé")
   expect parse("JFK BA 01MAR27 LHR // CDG // FCO AZ 09MAR27 JFK") fails :unexpected(:carrier, "//")
-  expect parse("xJFK BA 01MAR27 LHR") fails :mark_at_end("JFK")
-  expect parse("JFK BA 01MAR27 xLHR") fails :mark_at_end("LHR")
+  expect parse("xJFK BA 01MAR27 LHR") fails :x_at_end("JFK")
+  expect parse("JFK BA 01MAR27 xLHR") fails :x_at_end("LHR")
   expect parse("// JFK BA 01MAR27 LHR") fails :gap_at_end
   expect parse("JFK BA 01MAR27 LHR // CDG") fails :gap_at_end
   expect parse("JFK BA 01MAR27 JFK") fails :flight_to_itself("JFK")
@@ -254,7 +254,7 @@ data DrawnFlight {
   number: u16?,
   date: time.Date,
   times: (Minute, Minute)?,
-  day_shift: DayShift?,
+  day_mark: DayMark?,
   follows_x: Bool,
 }
 
@@ -267,9 +267,9 @@ fn clock(minute: Minute) -> time.TimeOfDay {
 }
 
 // Times already say that a flight lands on the same date, so the standard spelling drops their +0.
-fn without_idle_mark(flight: Flight) -> Flight {
-  if flight.schedule.times is none or flight.schedule.day_shift != 0 { return flight }
-  Flight { ..flight, schedule: Schedule { ..flight.schedule, day_shift: none } }
+fn without_idle_day_mark(flight: Flight) -> Flight {
+  if flight.schedule.times is none or flight.schedule.day_mark != 0 { return flight }
+  Flight { ..flight, schedule: Schedule { ..flight.schedule, day_mark: none } }
 }
 
 test "the standard spelling reads back as the same flights" (drawn: List<DrawnFlight>) {
@@ -281,13 +281,13 @@ test "the standard spelling reads back as the same flights" (drawn: List<DrawnFl
       destination: one.destination.airport(),
       carrier: "X3",
       number: one.number.map(number => "{number}") else "",
-      schedule: Schedule { date: one.date, times, day_shift: one.day_shift },
+      schedule: Schedule { date: one.date, times, day_mark: one.day_mark },
       follows_x: one.follows_x and not flights.is_empty(),
     })
   }
 
   if not flights.is_empty() {
-    expect parse(format(flights)) == flights.map(without_idle_mark)
+    expect parse(format(flights)) == flights.map(without_idle_day_mark)
   }
 }
 
@@ -311,7 +311,7 @@ test "a damaged routing is refused, or reads back the same" (position: u16, dama
   text = "JFK BA178 01MAR27 18:30-0630+1 x/LHR B6 2027-03-02-1 CDG//FCO AZ 9MAR2027 JFK AA 5APR BOS"
   at = Int(position) % text.size
   flights = parse("{text[..at]}{damage}{text[at + 1..]}") catch _ { return }
-  expect parse(format(flights)) == flights.map(without_idle_mark)
+  expect parse(format(flights)) == flights.map(without_idle_day_mark)
 }
 
 // Reading back can't catch a slip that both directions make, such as a month in the wrong place.
@@ -325,7 +325,7 @@ test "a routing means what it says" {
       schedule: Schedule {
         date: time.Date { year: 2027, month: 3, day: 2 },
         times: Times { departure: clock(18 * 60 + 35), arrival: clock(6 * 60 + 10) },
-        day_shift: 1,
+        day_mark: 1,
       },
     },
     Flight {

@@ -11,7 +11,7 @@ import ./timetable
 import ./trip { Stop, Trip }
 
 // The two routings have the same dates and times. Their airports may differ, but not their cities.
-// Their carriers and marks are free to differ too.
+// Their carriers are free to differ too, and so is which stops have an x.
 spec fn fly_between_same_cities(one: [Flight], other: [Flight], world: Airports) -> Bool {
   one.size == other.size and every at, flight in one {
     flight.schedule == other[at].schedule

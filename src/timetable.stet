@@ -51,7 +51,7 @@ pub type Conflict =
 // A flight that crosses the date line can land the day before it leaves. That's suspected if it has
 // no day mark, and the next flight is dated the day before.
 fn may_land_day_before(flight: Flight, next: Flight) -> Bool {
-  flight.schedule.day_shift is none and flight.schedule.date.plus_days(-1) == next.schedule.date
+  flight.schedule.day_mark is none and flight.schedule.date.plus_days(-1) == next.schedule.date
 }
 
 // Returns when a traveler who lands from `before` can be at the airport for `leg`, and fails if

@@ -22,7 +22,7 @@ pub data Stop {
   departure_date: time.Date,
   length: Length,
   kind: StopKind,
-  is_marked: Bool,
+  has_x: Bool,
 }
 
 pub fn Stop.changes_airport(self) -> Bool { @arrival_airport != @departure_airport }
@@ -37,18 +37,18 @@ pub fn Stop.place(self) -> Text {
   if @changes_airport() { "{@arrival_airport} // {@departure_airport}" } else { @arrival_airport }
 }
 
-pub fn Stop.contradicts_mark(self) -> Bool {
-  claim result == ((@is_marked and @kind == :stay) or (not @is_marked and @kind == :connection))
+pub fn Stop.contradicts_x(self) -> Bool {
+  claim result == ((@has_x and @kind == :stay) or (not @has_x and @kind == :connection))
 
-  @is_marked != @has_standard_mark()
+  @has_x != @has_standard_x()
 }
 
-// An unsettled stop keeps the mark that was written, since nothing shows that it's wrong.
-fn Stop.has_standard_mark(self) -> Bool {
+// An unsettled stop keeps its x, or its lack of one, since nothing shows that it's wrong.
+fn Stop.has_standard_x(self) -> Bool {
   match @kind {
     :connection => true
     :stay => false
-    :unsettled => @is_marked
+    :unsettled => @has_x
   }
 }
 
@@ -95,11 +95,11 @@ spec fn may_stay(before: Leg, after: Leg, max_connection: Duration) -> Bool {
   }
 }
 
-// The stop's kind comes from the times alone, and the mark is only carried along.
+// The stop's kind comes from the times alone, and any x is only carried along.
 spec fn is_stop_between(stop: Stop, before: Leg, after: Leg, max_connection: Duration) -> Bool {
   (stop.kind != :stay) == may_connect(before, after, max_connection)
     and (stop.kind != :connection) == may_stay(before, after, max_connection)
-    and stop.is_marked == after.flight.follows_x
+    and stop.has_x == after.flight.follows_x
     and stop.arrival_airport == before.flight.destination
     and stop.departure_airport == after.flight.origin
     and identical(stop.arrival_city, before.destination)
@@ -150,7 +150,7 @@ fn stop_between(before: Leg, after: Leg, max_connection: Duration) -> Stop {
     departure_date: after.flight.schedule.date,
     length,
     kind: kind_of(length, max_connection),
-    is_marked: after.flight.follows_x,
+    has_x: after.flight.follows_x,
   }
 }
 
@@ -218,11 +218,11 @@ pub fn Trip.standard_flights(self) -> List<routing.Flight> {
 
   claim every at, stop in @stops {
     result[at + 1].follows_x
-      == (stop.kind == :connection or (stop.kind == :unsettled and stop.is_marked))
+      == (stop.kind == :connection or (stop.kind == :unsettled and stop.has_x))
   }
 
   List.filled_by(@legs.size, at => routing.Flight {
     ..@legs[at].flight,
-    follows_x: at > 0 and @stops[at - 1].has_standard_mark(),
+    follows_x: at > 0 and @stops[at - 1].has_standard_x(),
   })
 }

@@ -4,19 +4,19 @@ fn only_stop(text: Str, max_connection: Duration = 24h) -> Stop {
   trip_of(text, max_connection).stops[0]
 }
 
-test "a stop of exactly the limit is a connection, whatever its mark" {
-  mark = each("x", "")
-  arrival = "JFK BA 01MAR27 1830-0630+1 {mark}LHR"
+test "a stop of exactly the limit is a connection, with or without an x" {
+  x = each("x", "")
+  arrival = "JFK BA 01MAR27 1830-0630+1 {x}LHR"
   expect only_stop("{arrival} BA 03MAR27 0630-0900 CDG").kind == :connection
   expect only_stop("{arrival} BA 03MAR27 0631-0900 CDG").kind == :stay
   expect only_stop("{arrival} BA 02MAR27 1031-1300 CDG", 4h).kind == :stay
 }
 
-test "a mark is flagged only if it's wrong" {
-  expect not only_stop("JFK BA 01MAR27 xLHR BA 01MAR27 CDG").contradicts_mark()
-  expect not only_stop("JFK BA 01MAR27 LHR BA 05MAR27 CDG").contradicts_mark()
-  expect only_stop("JFK BA 01MAR27 xLHR BA 05MAR27 CDG").contradicts_mark()
-  expect only_stop("JFK BA 01MAR27 LHR BA 01MAR27 CDG").contradicts_mark()
+test "an x is flagged only if it's wrong or missing" {
+  expect not only_stop("JFK BA 01MAR27 xLHR BA 01MAR27 CDG").contradicts_x()
+  expect not only_stop("JFK BA 01MAR27 LHR BA 05MAR27 CDG").contradicts_x()
+  expect only_stop("JFK BA 01MAR27 xLHR BA 05MAR27 CDG").contradicts_x()
+  expect only_stop("JFK BA 01MAR27 LHR BA 01MAR27 CDG").contradicts_x()
 }
 
 test "a stop's length allows for a change of the clocks" {
@@ -54,15 +54,15 @@ test "a repeated time leaves a stop unsettled only if it matters" {
   expect only_stop("BOS AA 06NOV27 0100-0200 JFK AA 07NOV27 0130-0500 MIA").kind == :unsettled
 }
 
-test "the standard routing has the marks mended" {
+test "the standard routing has each x mended" {
   mended = trip_of("JFK BA 01MAR27 LHR // LGW BA 01MAR27 xFCO AZ 09MAR27 ATH").standard_flights()
   expect routing.format(mended) == "JFK BA 01MAR27 xLHR // LGW BA 01MAR FCO AZ 09MAR ATH"
 }
 
-test "an unsettled stop's mark is neither flagged nor mended" {
+test "an unsettled stop's x is neither flagged nor mended" {
   text = "JFK BA 01MAR27 {each("x", "")}LHR // LGW BA 02MAR FCO AZ 09MAR ATH"
   route = trip_of(text)
-  expect route.unsettled_stops() == [0] and not route.stops[0].contradicts_mark()
+  expect route.unsettled_stops() == [0] and not route.stops[0].contradicts_x()
   expect routing.format(route.standard_flights()) == text
 }
 

@@ -43,12 +43,12 @@ test "a stay is measured from a long flight's latest landing" with scenarios {
 
 // The real flight lands on the 7th.
 test "a long flight isn't assumed to land on the date that it leaves" with scenarios {
-  mark = each("x", "")
+  x = each("x", "")
   with_tool(() => {
-    expect check("LAX QF 05MAR27 {mark}SYD QF 07MAR27 AKL") == CommandResult {
+    expect check("LAX QF 05MAR27 {x}SYD QF 07MAR27 AKL") == CommandResult {
       exit_code: 4,
       stdout: """
-        Routing:     LAX QF 05MAR27 {mark}SYD QF 07MAR AKL
+        Routing:     LAX QF 05MAR27 {x}SYD QF 07MAR AKL
         Journey:     one way from Los Angeles to Auckland
         Turnaround:  none
         Segments:    2 flown
@@ -84,14 +84,14 @@ test "+0 says that a long flight lands on the date that it leaves" with scenario
   })
 }
 
-test "marks change nothing but the flags" with scenarios {
+test "an x changes nothing but the flags" with scenarios {
   (first, second, third) = (each("x", ""), each("x", ""), each("x", ""))
   with_tool(() => {
     right = check("JFK BA 01APR27 xLHR BA 01APR27 FCO BA 09APR27 CDG AF 12APR27 JFK")
-    marked =
+    jotted =
       check("JFK BA 01APR27 {first}LHR BA 01APR27 {second}FCO BA 09APR27 {third}CDG AF 12APR27 JFK")
-    lines = marked.stdout.lines()
-    expect marked.exit_code == 0
+    lines = jotted.stdout.lines()
+    expect jotted.exit_code == 0
     expect lines.filter(line => not line.starts_with("Flagged:")) == right.stdout.lines()
     expect lines.count(line => line.starts_with("Flagged:"))
       == [first == "", second == "x", third == "x"].count(is_wrong => is_wrong)
