@@ -1,7 +1,7 @@
 // Checks a trip against a program's rules.
 import time
+import ./dates { format_date }
 import ./journey { Direction, Journey }
-import ./routing { format_date }
 import ./rule_meanings { is_broken, is_forbidden, is_in, stops_over_in }
 import ./rules { Blackout, Limit, Rules, Transit }
 import ./trip { Trip }

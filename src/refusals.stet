@@ -1,5 +1,6 @@
 // Decides whether a routing is refused, and words the refusal.
 import ./airports { Airports }
+import ./dates { format_date }
 import ./legs { Leg, LegError }
 import ./overruns
 import ./readings { max_unsettled }
@@ -106,8 +107,7 @@ pub fn Refusal.message(self) -> Text {
 fn describe_leg_error(error: LegError) -> Text {
   match error {
     :unknown_airport(code) => "{code} isn't in the airports file"
-    :no_such_time(airport, date) =>
-      "the clocks at {airport} skip that time on {routing.format_date(date)}"
+    :no_such_time(airport, date) => "the clocks at {airport} skip that time on {format_date(date)}"
     :past_the_calendar => "a date is too close to the end of the calendar"
   }
 }

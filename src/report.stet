@@ -1,6 +1,7 @@
 // Words what was found, for the agent to read.
 import printf
 import ./breaches { Breach, Rule }
+import ./dates { format_date }
 import ./journey
 import ./readings { Condition, Findings, Outline, Risk, Verdict }
 import ./routing
@@ -47,7 +48,7 @@ fn format_length(stop: Stop) -> Text {
 
 fn name_stop(stop: Stop) -> Text {
   if stop.kind != :unsettled { return stop.place() }
-  "{stop.place()} until {routing.format_date(stop.departure_date)}"
+  "{stop.place()} until {format_date(stop.departure_date)}"
 }
 
 fn describe_stop(stop: Stop) -> Text {

@@ -4,6 +4,7 @@
 //
 // This module knows how a routing is spelled, and nothing about the airports in it.
 import time
+import ./dates { DateError }
 
 pub type AirportCode = Text where is_airport_code(it), "must be three capital letters"
 pub type CarrierCode = Text where is_carrier_code(it), "must be a code such as BA or B6"
@@ -57,9 +58,7 @@ pub type SyntaxError =
   | x_at_end(Text)
   | gap_at_end
   | flight_to_itself(Text)
-  | needs_year(Text)
-  | not_on_calendar(Text)
-  | no_such_date(word: Text, previous: time.Date)
+  | bad_date(DateError, word: Text)
 
 pub fn SyntaxError.message(self) -> Text {
   match self {
@@ -68,10 +67,7 @@ pub fn SyntaxError.message(self) -> Text {
     :x_at_end(airport) => "{airport} is marked x, but isn't between two flights"
     :gap_at_end => "an overland gap has to be between two flights"
     :flight_to_itself(airport) => "a flight can't go from {airport} to {airport}"
-    :needs_year(word) => "the first date needs its year, as in 01MAR27, but found \"{word}\""
-    :not_on_calendar(word) => "there's no such date as \"{word}\""
-    :no_such_date(word, previous) =>
-      "there's no \"{word}\" in the twelve months from the day before {format_date(previous)}"
+    :bad_date(error, word) => error.message(word)
   }
 }
 
@@ -129,15 +125,8 @@ fn Words.date(edit self, previous: time.Date?) -> (time.Date, DayMark?) {
   wanted: Part = if previous is none { :first_date } else { :later_date }
   word = @next(wanted)
   (text, day_mark) = split_day_mark(word)
-  date = match parse_date(text) else fail SyntaxError.unexpected(wanted, word) {
-    :with_year(year, month, day) =>
-      time.Date.of(year, month, day) else fail SyntaxError.not_on_calendar(word)
-    :without_year(month, day) => {
-      before = previous else fail SyntaxError.needs_year(word)
-      date_following(before, month, day) else fail SyntaxError.no_such_date(word, before)
-    }
-  }
-
+  written = dates.parse(text) else fail SyntaxError.unexpected(wanted, word)
+  date = written.resolve(previous) catch e { fail SyntaxError.bad_date(e, word) }
   (date, day_mark)
 }
 
@@ -162,74 +151,6 @@ fn split_day_mark(word: Str) -> (Str, DayMark?) {
   }
 
   (word, none)
-}
-
-fn month_code(month: time.Month) -> Text {
-  time.month_names[month - 1].first_bytes(3).upper_ascii()
-}
-
-// A date that's written properly, but may not exist.
-type WrittenDate =
-  | with_year(year: Int, month: Int, day: Int)
-  | without_year(month: time.Month, day: Int)
-
-// Reads 1MAR27, 01MAR27, 01MAR2027, 2027-03-01, 1MAR or 01MAR.
-fn parse_date(text: Str) -> WrittenDate? {
-  if text.has('-') { return parse_iso_date(text) }
-  for month in 1..=12 {
-    (digits, some(year)) = text.cut_text(month_code(month)) else continue
-    if digits.size > 2 or year.size is not 0 | 2 | 4 { return none }
-    day = try digits.parse_digits(10)
-    if year.is_empty() { return WrittenDate.without_year(month, day) }
-    century = if year.size == 2 { 2000 } else { 0 }
-    return WrittenDate.with_year(century + try year.parse_digits(10), month, day)
-  }
-
-  none
-}
-
-// time.Date.parse wouldn't tell a date that doesn't exist from a word that's no date.
-fn parse_iso_date(text: Str) -> WrittenDate? {
-  [year, month, day] = text.split('-').list() else return none
-  if (year.size, month.size, day.size) != (4, 2, 2) { return none }
-  WrittenDate.with_year(
-    try year.parse_digits(10),
-    try month.parse_digits(10),
-    try day.parse_digits(10),
-  )
-}
-
-// The date is no sooner than the day before `previous`, and before that day's anniversary.
-spec fn is_in_twelve_months(date: time.Date, previous: time.Date) -> Bool {
-  start = previous.plus_days(-1) else return date.year == 0 and (date.month < 12 or date.day < 31)
-  start <= date and (date.year - 1, date.month, date.day) < (start.year, start.month, start.day)
-}
-
-// Finds a day and month in the twelve months that begin on the day before `previous`. They begin
-// that early because a flight over the date line can land the day before it left.
-fn date_following(previous: time.Date, month: time.Month, day: Int) -> time.Date? {
-  claim every date: time.Date {
-    (result == date)
-      == (date.month == month and date.day == day and is_in_twelve_months(date, previous))
-  }
-
-  // Nobody is sent back in time by more than the date line allows, or kept away for over a year.
-  claim if result is some(date) { -1 <= time.days_between(previous, date) <= 364 }
-
-  // A flight that's really within 363 days is never put in another year, or refused.
-  claim every date: time.Date {
-    if date.month == month and date.day == day and -1 <= time.days_between(previous, date) <= 363 {
-      result == date
-    }
-  }
-
-  // This isn't a Date, since the calendar's first day has none before it.
-  (year, start) = match previous.plus_days(-1) {
-    some(eve) => (Int(eve.year), (Int(eve.month), Int(eve.day)))
-    none => (-1, (12, 31))
-  }
-
-  time.Date.of(if (Int(month), day) >= start { year } else { year + 1 }, month, day)
 }
 
 fn parse_times(text: Str) -> Times? {
@@ -280,35 +201,12 @@ pub fn parse(text: Str) -> List<Flight> {
   }
 }
 
-fn format_day_and_month(date: time.Date) -> Text {
-  "{date.day.zero_pad(2)}{month_code(date.month)}"
-}
-
-pub fn format_date(date: time.Date) -> Text {
-  year = if 2000 <= date.year <= 2099 {
-    (date.year - 2000).zero_pad(2)
-  } else {
-    date.year.zero_pad(4)
-  }
-
-  "{format_day_and_month(date)}{year}"
-}
-
-pub fn format_time(clock: time.TimeOfDay) -> Text {
+fn format_time(clock: time.TimeOfDay) -> Text {
   "{clock.hour.zero_pad(2)}{clock.minute.zero_pad(2)}"
 }
 
-// A date keeps its year if it would be read as another date without it, or refused.
-fn needs_year(date: time.Date, previous: time.Date?) -> Bool {
-  claim result == not (previous is some(before) and is_in_twelve_months(date, before))
-
-  before = previous else return true
-  date_following(before, date.month, date.day) != date
-}
-
 fn format_schedule(schedule: Schedule, previous: time.Date?) -> Text {
-  date = schedule.date
-  var text = if needs_year(date, previous) { format_date(date) } else { format_day_and_month(date) }
+  var text = dates.format_after(schedule.date, previous)
   if schedule.times is some(times) {
     text.add(" {format_time(times.departure)}-{format_time(times.arrival)}")
   }
