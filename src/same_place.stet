@@ -1,14 +1,14 @@
 // The proof that a city's airports are the same place. It compares two runs, so it belongs to no
 // one function.
 import ./airports { Airports }
+import ./alike_trips { have_same_stays, journeys_are_alike, visit_on_same_dates }
 import ./journey { classify }
-import ./journey_meanings { days_around, is_turnaround, may_turn, miles_by_way_of, stays_away }
 import ./legs { Leg }
 import ./overruns
 import ./refusals { are_all_in }
 import ./routing { Flight }
 import ./timetable
-import ./trip { Stop, Trip }
+import ./trip { Trip }
 
 // The two routings have the same dates and times. Their airports may differ, but not their cities.
 // Their carriers are free to differ too, and so is which stops have an x.
@@ -47,7 +47,8 @@ pub proof fn another_airport_changes_nothing(
       and Trip(other_flown, max_connection) returns other_route
       and route.reading(stays) returns reading
       and other_route.reading(stays) returns other_reading {
-    prove are_trips_alike(route, other_route)
+    prove visit_on_same_dates(route, other_route)
+    prove every at, stop in route.stops { stop.kind == other_route.stops[at].kind }
     journeys_are_alike(reading, other_reading)
   }
 }
@@ -114,42 +115,5 @@ proof fn legs_are_alike(typed: [Flight], swapped: [Flight], world: Airports) {
     }
 
     prove timetable.can_be_flown(moved)
-  }
-}
-
-spec fn are_trips_alike(one: Trip, other: Trip) -> Bool {
-  one.stops.size == other.stops.size
-    and identical(one.legs[0].origin, other.legs[0].origin)
-    and identical(
-      one.legs[one.legs.size - 1].destination,
-      other.legs[other.legs.size - 1].destination,
-    )
-    and (every at, leg in one.legs { leg.flight.schedule == other.legs[at].flight.schedule })
-    and every at, stop in one.stops {
-      identical(stop.arrival_city, other.stops[at].arrival_city)
-        and identical(stop.departure_city, other.stops[at].departure_city)
-        and stop.length == other.stops[at].length
-        and stop.kind == other.stops[at].kind
-    }
-}
-
-proof fn journeys_are_alike(one: Trip, other: Trip) {
-  require are_trips_alike(one, other)
-  claim if classify(one) returns first and classify(other) returns second {
-    identical(first, second)
-  }
-
-  if classify(one) returns first and classify(other) returns second {
-    prove every at, stop in one.stops {
-      may_turn(one, stop) == may_turn(other, other.stops[at])
-        and stays_away(one, stop) == stays_away(other, other.stops[at])
-        and miles_by_way_of(one, stop) == miles_by_way_of(other, other.stops[at])
-        and days_around(one, at) == days_around(other, at)
-    }
-
-    prove first.turnaround == second.turnaround
-    prove every at in first.stopovers { second.stopovers.has(at) }
-    prove every at in second.stopovers { first.stopovers.has(at) }
-    same_members_sorted(first.stopovers, second.stopovers, (a, b) => a < b)
   }
 }
