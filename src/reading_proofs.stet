@@ -1,7 +1,8 @@
-// Why what's found from the list of readings is true of every reading that there is.
+// Why what's found from the list of digests is true of every reading that there is.
 part of readings
 
-spec fn Checked.is_of(self, reading: Trip, award: Rules) -> Bool {
+// It has this reading's journey, and just the rules that the reading breaks, each with a reason.
+spec fn Assessment.is_right_for(self, reading: Trip, award: Rules) -> Bool {
   (journey.classify(reading) returns _)
     and identical(@found, journey.classify(reading))
     and (every breach in @broken { not breach.reasons.is_empty() })
@@ -16,7 +17,7 @@ spec fn are_stays_of(stays: [Size], reading: Trip, route: Trip) -> Bool {
   }
 }
 
-spec fn Reading.stands_for(self, reading: Trip, award: Rules, route: Trip) -> Bool {
+spec fn Digest.stands_for(self, reading: Trip, award: Rules, route: Trip) -> Bool {
   are_stays_of(@stays, reading, route)
     and (journey.classify(reading) returns _)
     and meanings.has_outline(reading, @outline)
@@ -24,14 +25,14 @@ spec fn Reading.stands_for(self, reading: Trip, award: Rules, route: Trip) -> Bo
 }
 
 // Each of these stands for a reading of the trip, and no reading is left out.
-spec fn are_all(readings: [Reading], award: Rules, route: Trip) -> Bool {
-  not readings.is_empty()
-    and (every kept in readings {
-      any reading: Trip { kept.stands_for(reading, award, route) }
+spec fn cover_every_reading(digests: [Digest], award: Rules, route: Trip) -> Bool {
+  not digests.is_empty()
+    and (every digest in digests {
+      any reading: Trip { digest.stands_for(reading, award, route) }
     })
     and every reading: Trip {
       if is_reading_of(reading, route) {
-        any kept in readings { kept.stands_for(reading, award, route) }
+        any digest in digests { digest.stands_for(reading, award, route) }
       }
     }
 }
@@ -43,21 +44,21 @@ proof fn stays_fix_a_reading(stays: [Size], one: Trip, other: Trip, route: Trip)
   prove every at, stop in one.stops { identical(stop, other.stops[at]) }
 }
 
-proof fn none_is_left_out(readings: [Reading], unsettled: [Size], award: Rules, route: Trip) {
-  require are_unsettled_stops(unsettled, route) and not readings.is_empty()
-  require every kept in readings {
-    any reading: Trip { kept.stands_for(reading, award, route) }
+proof fn none_is_left_out(digests: [Digest], unsettled: [Size], award: Rules, route: Trip) {
+  require are_unsettled_stops(unsettled, route) and not digests.is_empty()
+  require every digest in digests {
+    any reading: Trip { digest.stands_for(reading, award, route) }
   }
 
   require every wanted: List<Size> {
-    any kept in readings { kept.stays == unsettled.filter(at => wanted.has(at)) }
+    any digest in digests { digest.stays == unsettled.filter(at => wanted.has(at)) }
   }
 
-  claim are_all(readings, award, route)
+  claim cover_every_reading(digests, award, route)
 
   prove every reading: Trip {
     if is_reading_of(reading, route) {
-      any kept in readings { kept.stands_for(reading, award, route) }
+      any digest in digests { digest.stands_for(reading, award, route) }
     }
   } by {
     wanted = unsettled.filter(at => reading.stops[at].kind == :stay)
@@ -71,14 +72,14 @@ proof fn none_is_left_out(readings: [Reading], unsettled: [Size], award: Rules, 
   }
 }
 
-proof fn rules_go_by_readings(readings: [Reading], award: Rules, route: Trip) {
-  require are_all(readings, award, route)
+proof fn rules_go_by_readings(digests: [Digest], award: Rules, route: Trip) {
+  require cover_every_reading(digests, award, route)
   claim every rule: Rule {
-    meanings.always_breaks(rule, award, route) == every kept in readings { kept.breaks(rule) }
+    meanings.always_breaks(rule, award, route) == every digest in digests { digest.breaks(rule) }
   }
 
   claim every rule: Rule {
-    meanings.may_break(rule, award, route) == any kept in readings { kept.breaks(rule) }
+    meanings.may_break(rule, award, route) == any digest in digests { digest.breaks(rule) }
   }
 }
 
@@ -116,57 +117,57 @@ proof fn stopovers_are_certain(listed: [Size], first: Journey, outlines: [Outlin
 
 spec fn follows_from(
   verdict: Verdict,
-  readings: [Reading],
+  digests: [Digest],
   broken: [Breach],
   unsettled: [Size],
 ) -> Bool {
   match verdict {
     :broken => not broken.is_empty()
-    :valid => broken.is_empty() and every kept in readings { kept.is_valid() }
-    :never_valid => broken.is_empty() and every kept in readings { not kept.is_valid() }
+    :valid => broken.is_empty() and every digest in digests { digest.is_valid() }
+    :never_valid => broken.is_empty() and every digest in digests { not digest.is_valid() }
     :undecided(conditions) => broken.is_empty()
-      and (any kept in readings { not kept.is_valid() })
+      and (any digest in digests { not digest.is_valid() })
       and (every condition in conditions { unsettled.has(condition.at) })
-      and (any kept in readings { kept.meets(conditions) })
-      and every kept in readings {
-        if kept.meets(conditions) { kept.is_valid() }
+      and (any digest in digests { digest.meets(conditions) })
+      and every digest in digests {
+        if digest.meets(conditions) { digest.is_valid() }
       }
   }
 }
 
 proof fn verdict_goes_by_readings(
   verdict: Verdict,
-  readings: [Reading],
+  digests: [Digest],
   broken: [Breach],
   unsettled: [Size],
   award: Rules,
   route: Trip,
 ) {
-  require are_all(readings, award, route) and are_unsettled_stops(unsettled, route)
-  require follows_from(verdict, readings, broken, unsettled)
+  require cover_every_reading(digests, award, route) and are_unsettled_stops(unsettled, route)
+  require follows_from(verdict, digests, broken, unsettled)
   require every rule: Rule {
     (any breach in broken { breach.rule == rule }) == meanings.always_breaks(rule, award, route)
   }
 
   claim meanings.is_verdict_on(verdict, award, route)
 
-  prove every kept in readings {
+  prove every digest in digests {
     every reading: Trip {
-      if kept.stands_for(reading, award, route) {
-        kept.is_valid() == meanings.is_valid(award, reading)
+      if digest.stands_for(reading, award, route) {
+        digest.is_valid() == meanings.is_valid(award, reading)
       }
     }
   }
 
-  prove meanings.is_always_valid(award, route) == every kept in readings { kept.is_valid() }
-  prove meanings.may_be_valid(award, route) == any kept in readings { kept.is_valid() }
+  prove meanings.is_always_valid(award, route) == every digest in digests { digest.is_valid() }
+  prove meanings.may_be_valid(award, route) == any digest in digests { digest.is_valid() }
   prove broken.is_empty() or meanings.always_breaks(broken[0].rule, award, route)
 
   if verdict is :undecided(conditions) {
-    prove every kept in readings {
+    prove every digest in digests {
       every reading: Trip {
-        if kept.stands_for(reading, award, route) {
-          kept.meets(conditions) == meanings.meets(reading, conditions)
+        if digest.stands_for(reading, award, route) {
+          digest.meets(conditions) == meanings.meets(reading, conditions)
         }
       }
     }

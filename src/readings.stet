@@ -1,5 +1,5 @@
 // Checks every reading of a trip, to find what's certain. A reading takes each unsettled stop as a
-// connection or a stay.
+// connection or a stay, and is itself a `Trip`.
 part reading_proofs
 
 import ./breaches { Breach, Rule }
@@ -36,31 +36,35 @@ pub data Findings {
   verdict: Verdict,
 }
 
-data Checked { found: Journey, broken: List<Breach> }
+// All that's found about one reading. Its stopovers and its reasons grow with the routing, and
+// there may be 1,024 readings. So only the first's assessment is kept, for the report to be worded
+// from.
+data Assessment { found: Journey, broken: List<Breach> }
 
-fn check(award: Rules, reading: Trip) -> Checked {
-  claim result.is_of(reading, award)
+fn assess(award: Rules, reading: Trip) -> Assessment {
+  claim result.is_right_for(reading, award)
 
   found = journey.classify(reading)
-  Checked { broken: breaches.find(award, reading, found), found }
+  Assessment { broken: breaches.find(award, reading, found), found }
 }
 
-// What's kept of each reading. Its stopovers and reasons aren't, since they grow with the routing.
-data Reading { stays: List<Size>, outline: Outline, broken: List<Rule> }
+// The little that's kept of every reading, to compare them by. `stays` says which reading it is, by
+// the unsettled stops that it takes as stays.
+data Digest { stays: List<Size>, outline: Outline, broken: List<Rule> }
 
-fn Reading.new(stays: [Size], checked: Checked) -> Reading {
-  Reading {
+fn Digest.new(stays: [Size], assessment: Assessment) -> Digest {
+  Digest {
     stays,
-    outline: Outline { turnaround: checked.found.turnaround, kind: checked.found.kind },
-    broken: checked.broken.map(breach => breach.rule),
+    outline: Outline { turnaround: assessment.found.turnaround, kind: assessment.found.kind },
+    broken: assessment.broken.map(breach => breach.rule),
   }
 }
 
-fn Reading.breaks(self, rule: Rule) -> Bool { @broken.has(rule) }
+fn Digest.breaks(self, rule: Rule) -> Bool { @broken.has(rule) }
 
-fn Reading.is_valid(self) -> Bool { @broken.is_empty() }
+fn Digest.is_valid(self) -> Bool { @broken.is_empty() }
 
-fn Reading.meets(self, conditions: [Condition]) -> Bool {
+fn Digest.meets(self, conditions: [Condition]) -> Bool {
   conditions.all(condition => @stays.has(condition.at) == condition.is_stay)
 }
 
@@ -95,13 +99,13 @@ fn reasons_lacking(breach: Breach, others: [Breach]) -> List<(Rule, Text)> {
   breach.reasons.filter(reason => not given.has(reason)).map(reason => (breach.rule, reason))
 }
 
-fn outlines_of(readings: [Reading]) -> List<Outline> {
+fn outlines_of(digests: [Digest]) -> List<Outline> {
   claim every outline: Outline {
-    result.has(outline) == any reading in readings { reading.outline == outline }
+    result.has(outline) == any digest in digests { digest.outline == outline }
   }
 
   var outlines = List<Outline>()
-  for reading in readings { outlines.push_unique(reading.outline) }
+  for digest in digests { outlines.push_unique(digest.outline) }
   outlines.sort_by(outline => outline.turnaround else -1)
   outlines
 }
@@ -115,54 +119,53 @@ fn certain_stopovers(first: Journey, outlines: [Outline]) -> List<Size> {
   first.stopovers.filter(at => outlines.all(outline => outline.turnaround != at))
 }
 
-fn certain_breaches(take broken: List<Breach>, readings: [Reading]) -> List<Breach> {
+fn certain_breaches(take broken: List<Breach>, digests: [Digest]) -> List<Breach> {
   claim every breach in result { (old broken).has(breach) }
   claim every rule: Rule {
     (any breach in result { breach.rule == rule })
       == ((any breach in old broken { breach.rule == rule })
-        and every reading in readings { reading.breaks(rule) })
+        and every digest in digests { digest.breaks(rule) })
   }
 
-  broken.retain(breach => readings.all(reading => reading.breaks(breach.rule)))
+  broken.retain(breach => digests.all(digest => digest.breaks(breach.rule)))
   broken
 }
 
 // In the order of `subsets`, the nth reading that stays at a stop differs only there from the nth
 // that doesn't.
-fn depends_on(rule: Rule, at: Size, readings: [Reading]) -> Bool {
-  staying = readings.filter(reading => reading.stays.has(at))
-  connecting = readings.filter(reading => not reading.stays.has(at))
-  staying.map(reading => reading.breaks(rule)) != connecting.map(reading => reading.breaks(rule))
+fn depends_on(rule: Rule, at: Size, digests: [Digest]) -> Bool {
+  staying = digests.filter(digest => digest.stays.has(at))
+  connecting = digests.filter(digest => not digest.stays.has(at))
+  staying.map(digest => digest.breaks(rule)) != connecting.map(digest => digest.breaks(rule))
 }
 
-fn is_at_risk(rule: Rule, readings: [Reading]) -> Bool {
-  readings.any(reading => reading.breaks(rule))
-    and not readings.all(reading => reading.breaks(rule))
+fn is_at_risk(rule: Rule, digests: [Digest]) -> Bool {
+  digests.any(digest => digest.breaks(rule)) and not digests.all(digest => digest.breaks(rule))
 }
 
-fn risks_in(readings: [Reading], unsettled: [Size]) -> List<Risk> {
+fn risks_in(digests: [Digest], unsettled: [Size]) -> List<Risk> {
   claim every rule: Rule {
     (any risk in result { risk.rule == rule })
-      == ((any one in readings { one.breaks(rule) })
-        and any other in readings { not other.breaks(rule) })
+      == ((any one in digests { one.breaks(rule) })
+        and any other in digests { not other.breaks(rule) })
   }
 
   Rule.all
-    .filter(rule => is_at_risk(rule, readings))
-    .map(rule => Risk { rule, stops: unsettled.filter(at => depends_on(rule, at, readings)) })
+    .filter(rule => is_at_risk(rule, digests))
+    .map(rule => Risk { rule, stops: unsettled.filter(at => depends_on(rule, at, digests)) })
 }
 
 // Tries the fewest stops first, then the earliest, and then connections before stays. Conditions
 // that are enough are met by a valid reading with no other stays, so only those readings are tried.
-fn fewest_conditions(valid: [Reading], invalid: [Reading], unsettled: [Size]) -> List<Condition> {
+fn fewest_conditions(valid: [Digest], invalid: [Digest], unsettled: [Size]) -> List<Condition> {
   claim every condition in result { unsettled.has(condition.at) }
-  claim any reading in valid { reading.meets(result) }
-  claim every reading in invalid { not reading.meets(result) }
+  claim any digest in valid { digest.meets(result) }
+  claim every digest in invalid { not digest.meets(result) }
 
   for stops in subsets(unsettled).sorted_by(stops => (stops.size, stops[..])) {
-    for reading in valid {
-      if not reading.stays.all(at => stops.has(at)) { continue }
-      conditions = stops.map(at => Condition { at, is_stay: reading.stays.has(at) })
+    for digest in valid {
+      if not digest.stays.all(at => stops.has(at)) { continue }
+      conditions = stops.map(at => Condition { at, is_stay: digest.stays.has(at) })
       if not invalid.any(other => other.meets(conditions)) { return conditions }
     }
   }
@@ -170,44 +173,45 @@ fn fewest_conditions(valid: [Reading], invalid: [Reading], unsettled: [Size]) ->
   panic("a condition on every unsettled stop leaves just one reading")
 }
 
-fn verdict_on(readings: [Reading], broken: [Breach], unsettled: [Size]) -> Verdict {
-  claim follows_from(result, readings, broken, unsettled)
+fn verdict_on(digests: [Digest], broken: [Breach], unsettled: [Size]) -> Verdict {
+  claim follows_from(result, digests, broken, unsettled)
 
   if not broken.is_empty() { return :broken }
-  valid = readings.filter(reading => reading.is_valid())
-  invalid = readings.filter(reading => not reading.is_valid())
+  valid = digests.filter(digest => digest.is_valid())
+  invalid = digests.filter(digest => not digest.is_valid())
   if invalid.is_empty() { return :valid }
   if valid.is_empty() { return :never_valid }
   :undecided(fewest_conditions(valid, invalid, unsettled))
 }
 
-// `first` is the reading that takes every unsettled stop as a connection.
-data Survey { first: Checked, readings: List<Reading>, assumed: Set<(Rule, Text)> }
+// `first` is of the reading that takes every unsettled stop as a connection. There's a digest for
+// each reading, in the order of `subsets`.
+data Survey { first: Assessment, digests: List<Digest>, assumed: Set<(Rule, Text)> }
 
 fn survey(award: Rules, route: Trip, unsettled: [Size]) -> Survey {
   proved require are_unsettled_stops(unsettled, route)
-  claim are_all(result.readings, award, route)
+  claim cover_every_reading(result.digests, award, route)
   claim any reading: Trip {
-    are_stays_of([], reading, route) and result.first.is_of(reading, award)
+    are_stays_of([], reading, route) and result.first.is_right_for(reading, award)
   }
 
   // A trip with no unsettled stop is its own reading, and needn't be copied.
-  first = if unsettled.is_empty() { check(award, route) } else { check(award, route.reading([])) }
-  var readings: List<Reading> = [Reading([], first)], assumed = Set<(Rule, Text)>()
+  first = if unsettled.is_empty() { assess(award, route) } else { assess(award, route.reading([])) }
+  var digests: List<Digest> = [Digest([], first)], assumed = Set<(Rule, Text)>()
   choices = subsets(unsettled)
   for done in 1..choices.size {
-    invariant readings.size == done
-    invariant every at, kept in readings {
-      kept.stays == choices[at] and any reading: Trip { kept.stands_for(reading, award, route) }
+    invariant digests.size == done
+    invariant every at, digest in digests {
+      digest.stays == choices[at] and any reading: Trip { digest.stands_for(reading, award, route) }
     }
 
-    other = check(award, route.reading(choices[done]))
-    readings.push(Reading(choices[done], other))
+    other = assess(award, route.reading(choices[done]))
+    digests.push(Digest(choices[done], other))
     for breach in first.broken { assumed.extend(reasons_lacking(breach, other.broken)) }
   }
 
-  proof none_is_left_out(readings, unsettled, award, route)
-  Survey { first, readings, assumed }
+  proof none_is_left_out(digests, unsettled, award, route)
+  Survey { first, digests, assumed }
 }
 
 pub fn check_all(award: Rules, route: Trip) -> Findings {
@@ -217,14 +221,14 @@ pub fn check_all(award: Rules, route: Trip) -> Findings {
     and every breach in result.broken { not breach.reasons.is_empty() }
 
   unsettled = route.unsettled_stops()
-  Survey { first, readings, assumed } = survey(award, route, unsettled)
-  outlines = outlines_of(readings)
+  Survey { first, digests, assumed } = survey(award, route, unsettled)
+  outlines = outlines_of(digests)
   stopovers = certain_stopovers(first.found, outlines)
   proof stopovers_are_certain(stopovers, first.found, outlines, route)
-  broken = certain_breaches(take first.broken, readings)
-  risks = risks_in(readings, unsettled)
-  verdict = verdict_on(readings, broken, unsettled)
-  proof rules_go_by_readings(readings, award, route)
-  proof verdict_goes_by_readings(verdict, readings, broken, unsettled, award, route)
+  broken = certain_breaches(take first.broken, digests)
+  risks = risks_in(digests, unsettled)
+  verdict = verdict_on(digests, broken, unsettled)
+  proof rules_go_by_readings(digests, award, route)
+  proof verdict_goes_by_readings(verdict, digests, broken, unsettled, award, route)
   Findings { outlines, stopovers, broken, assumed, risks, verdict }
 }

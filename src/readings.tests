@@ -97,8 +97,8 @@ fn ignoring(bits: Number, pattern: Pattern) -> Pattern {
   blurred
 }
 
-fn readings_with(pattern: Pattern) -> List<Reading> {
-  subsets(four_stops).map(stays => Reading {
+fn digests_with(pattern: Pattern) -> List<Digest> {
+  subsets(four_stops).map(stays => Digest {
     stays,
     outline: Outline { turnaround: none, kind: :one_way },
     broken: if pattern[number_of(stays)] { [:carriers] } else { [] },
@@ -119,7 +119,7 @@ test "a rule depends on a stop if changing that stop alone ever matters" (
   }
 
   expected: List<Risk> = if stops.is_empty() { [] } else { [Risk { rule: :carriers, stops }] }
-  expect risks_in(readings_with(pattern), four_stops) == expected
+  expect risks_in(digests_with(pattern), four_stops) == expected
 }
 
 // `stops` has a bit for each stop with a condition, and `stays` for each that has to be a stay.
@@ -155,7 +155,7 @@ test "the conditions are the fewest, then the earliest, and then prefer connecti
       conditions.map(one => one.is_stay),
     )
   )
-  expect verdict_on(readings_with(pattern), [], four_stops) == match best {
+  expect verdict_on(digests_with(pattern), [], four_stops) == match best {
     none => :never_valid
     some(conditions) => if conditions.is_empty() { :valid } else { :undecided(conditions) }
   }
