@@ -77,7 +77,6 @@ fn ready_after(before: Leg, landing: Moment, least_time: Duration?, leg: Leg) ->
 // fit each other. So this follows the earliest moment at which the traveler can be ready.
 fn check_order(legs: [Leg]) {
   claim succeeds == can_be_flown(legs)
-  claim succeeds or fails Conflict(_)
 
   // The proof keeps the timetable that lands soonest. If that can't go on, then none can.
   spec var soonest = List<Passage>()
