@@ -67,6 +67,7 @@ proof fn none_is_left_out(digests: [Digest], unsettled: [Size], award: Rules, ro
     prove every other: Trip {
       if are_stays_of(stays, other, route) { identical(other, reading) }
     } by {
+      // Only one reading has these stays, so the digest that has them stands for it.
       stays_fix_a_reading(stays, other, reading, route)
     }
   }
@@ -159,7 +160,10 @@ proof fn verdict_goes_by_readings(
     }
   }
 
+  // So all the readings are valid just if all the digests are.
   prove meanings.is_always_valid(award, route) == every digest in digests { digest.is_valid() }
+
+  // And some reading is valid just if some digest is.
   prove meanings.may_be_valid(award, route) == any digest in digests { digest.is_valid() }
   prove broken.is_empty() or meanings.always_breaks(broken[0].rule, award, route)
 
