@@ -39,7 +39,8 @@ These are the ones that neither SPEC.md nor README.md gives.
 - An x on either side of a gap marks the whole stop. The standard routing puts it on the first.
 - A gap from an airport to itself is dropped. A change of airport within a city is listed as
   overland, but no rule counts it.
-- A stop stays unsettled even if the other flights, or its gap's least time, would settle it.
+- A stop that could be either kind is unsettled even if the other flights, or its gap's least time,
+  would settle it.
 - A stop with a gap is in the zones of both its cities.
 
 ### Refusing a routing
