@@ -1,6 +1,6 @@
 // What a trip's readings are, and what it means for something to hold in some or all of them, for
-// the claims in readings.stet and main.stet. This is written from README.md, and lists no readings
-// itself. It does use `classify`, whose own claims say what it returns.
+// the claims in readings.stet and judging.stet. This is written from README.md, and lists no
+// readings itself. It does use `classify`, whose own claims say what it returns.
 import ./breaches { Rule }
 import ./journey { classify }
 import ./readings { Condition, Findings, Outline, Verdict }
